@@ -1,0 +1,57 @@
+// A piece grows inward from its gongs. Each ring repeats its parent's notes on their shared beats,
+// and puts one ornament in each gap between them.
+import ./ring { Ring, Tick, ring_count }
+
+// A note is a number of steps up the five-note scale, from the pitch of the great gong.
+pub type Note = Int
+
+// The side from which an ornament steps onto the note that it lands on.
+pub type Side = above | below
+
+// A gap between two of a parent's notes, where `ring` needs an ornament at `tick`.
+pub data Gap { ring: Ring, tick: Int, from: Note, to: Note }
+
+pub type Piece { melodies: List<List<Note>> }
+  claim @melodies.size == ring_count
+  claim every ring: Ring { @melodies[Int(ring)].size == ring.beats }
+  claim every level in 1..ring_count { is_nested(@melodies[level], @melodies[level - 1]) }
+
+// The child has twice the beats, and plays the parent's note on each one that they share. Each note
+// in between is one step from the parent's next, even where the cycle starts again.
+spec fn is_nested(child: [Note], parent: [Note]) -> Bool {
+  child.size == 2 * parent.size and every beat in 0..parent.size {
+    next = if beat + 1 == parent.size { parent[0] } else { parent[beat + 1] }
+    child[2 * beat] == parent[beat] and (child[2 * beat + 1] - next).abs() == 1
+  }
+}
+
+// The composer only chooses a side for each ornament, so no choice of theirs can break the nesting.
+pub fn Piece.new(gongs: [Note; 4], choose: fn(Gap) -> Side) -> Piece {
+  var melodies: List<List<Note>> = [gongs.list()]
+  for level in 1..ring_count {
+    melodies.push(elaborate(melodies[level - 1], Ring.all[level], choose))
+  }
+
+  Piece { melodies }
+}
+
+fn elaborate(parent: [Note], ring: Ring, choose: fn(Gap) -> Side) -> List<Note> {
+  claim is_nested(result, parent)
+
+  var melody = List<Note>()
+  for beat, from in parent {
+    to = parent[(beat + 1) % parent.size]
+    side = choose(Gap { ring, tick: (2 * beat + 1) * ring.spacing, from, to })
+    melody.push(from)
+    melody.push(if side == :above { to + 1 } else { to - 1 })
+  }
+
+  melody
+}
+
+pub fn Piece.melody(self, ring: Ring) -> [Note] { @melodies[Int(ring)] }
+
+// The note that a ring struck last, at or before this tick.
+pub fn Piece.note_at(self, ring: Ring, tick: Tick) -> Note {
+  @melodies[Int(ring)][ring.beat_at(tick)]
+}
