@@ -55,3 +55,16 @@ pub fn Piece.melody(self, ring: Ring) -> [Note] { @melodies[Int(ring)] }
 pub fn Piece.note_at(self, ring: Ring, tick: Tick) -> Note {
   @melodies[Int(ring)][ring.beat_at(tick)]
 }
+
+// On its beats, a ring agrees with its child, which agrees with its own, and so on to the
+// innermost.
+pub proof fn agrees_with_innermost(piece: Piece, ring: Ring, tick: Tick) {
+  claim if ring.has_beat_at(tick) { piece.note_at(ring, tick) == piece.note_at(:gambang, tick) }
+  decreases ring_count - Int(ring)
+
+  if ring != :gambang and ring.has_beat_at(tick) {
+    child = Ring.all[Int(ring) + 1]
+    agrees_with_innermost(piece, child, tick)
+    prove child.beat_at(tick) == 2 * ring.beat_at(tick)
+  }
+}
