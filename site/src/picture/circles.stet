@@ -1,0 +1,65 @@
+// Draws the gong, and the circles that nest within it.
+import browser
+import math { pi, tau }
+import ../rules/playhead { tick_length }
+import ../rules/ring { Ring }
+import ../rules/score { score }
+import ./camera { Circle }
+import ./ink { Pen, fill_circle, fill_dome, fill_glow, stroke_circle, tint }
+import ./scene { Scene }
+
+// The rim and the boss both touch the four outermost circles, which fixes their sizes.
+const rim_share = 2.0.sqrt() + 1.0
+const boss_share = 2.0.sqrt() - 1.0
+
+pub fn draw_gong(pen: Pen, scene: Scene) {
+  track = scene.camera.track
+  rim = Circle { ..track, radius: track.radius * rim_share }
+  boss = Circle { ..track, radius: track.radius * boss_share }
+  hum = scene.afterglow(0, 5.0)
+  fill_glow(pen, rim, tint(:gong, 30, 0.2 + 0.25 * hum), tint(:kempul, 16, 0.22))
+  stroke_circle(pen, rim, tint(:gong, 55, 0.75), 2.5)
+  stroke_circle(pen, Circle { ..rim, radius: rim.radius + 7.0 }, tint(:gong, 50, 0.3), 1.0)
+  fill_dome(pen, boss, tint(:gong, 34), tint(:kempul, 9))
+  fill_dome(pen, Circle { ..boss, radius: boss.radius * 0.56 }, tint(:gong, 72), tint(:kempul, 18))
+  fill_glow(pen, track, tint(:gong, 75, 0.45 * hum * hum), tint(:gong, 60, 0.0))
+}
+
+// A ring that's still to come shows as a hairline, to hint that there's more inside.
+pub fn draw_gaps(pen: Pen, scene: Scene, ring: Ring) {
+  hint = (0.3 + 0.08 * scene.rings_past(ring)).clamp(0.0, 0.3)
+  if hint == 0.0 { return }
+  presence = scene.presence(ring)
+  playing = ring.beat_at(scene.camera.place / tick_length)
+  for beat in 0..ring.beats {
+    circle = scene.camera.gap_after(ring, beat)
+    if not scene.camera.can_see(circle) { continue }
+    if presence > 0.0 {
+      fill_circle(pen, circle, tint(ring, 48, presence * if beat == playing { 0.2 } else { 0.055 }))
+    }
+
+    stroke_circle(pen, circle, tint(ring, 66, hint + 0.15 * presence), 1.0)
+    if presence > 0.0 and ring != :gong and beat % 2 == 1 { draw_lead(pen, scene, ring, beat) }
+  }
+}
+
+// An arc swells from each ornament to the note that it lands on. It goes over the top if the
+// ornament is the higher of the two, and underneath if it's the lower.
+fn draw_lead(pen: Pen, scene: Scene, ring: Ring, beat: Int) {
+  melody = score.melody(ring)
+  is_from_above = melody[beat] > melody[(beat + 1) % ring.beats]
+  circle = scene.camera.gap_after(ring, beat)
+  from = scene.camera.point_of(beat * ring.spacing)
+  to = scene.camera.point_of((beat + 1) * ring.spacing)
+  swell = pen.create_linear_gradient(from.x, from.y, to.x, to.y)
+  swell.add_color_stop(0, tint(ring, 62, 0.1 * scene.presence(ring)))
+  swell.add_color_stop(1, tint(ring, 74, scene.presence(ring)))
+
+  turn = scene.camera.angle_of(F64(beat * ring.spacing))
+  (x, y) = (circle.center.x, circle.center.y)
+  pen.begin_path()
+  pen.arc(x, y, circle.radius, turn + pi, turn + tau / F64(ring.beats), not is_from_above)
+  pen.stroke_style = swell
+  pen.line_width = 3.0
+  pen.stroke()
+}
