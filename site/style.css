@@ -15,12 +15,14 @@
 
 body { margin: 0; background: var(--night); color: var(--ivory) }
 
-.page { display: grid; height: 100dvh }
+.page { display: grid; height: 100dvh; background: var(--night); color: var(--ivory) }
 
-main { position: relative; overflow: hidden; min-width: 0 }
+main { display: grid; grid-template: minmax(0, 1fr) auto / minmax(0, 1fr) }
 
-main > header { position: absolute; inset: 1.25rem auto auto 1.5rem; pointer-events: none }
-main > header p { max-width: 14rem; margin: 0.5rem 0 0; color: var(--faint); font-size: 0.875rem }
+.scene { position: relative; overflow: hidden }
+
+.scene > header { position: absolute; inset: 1.25rem auto auto 1.5rem; pointer-events: none }
+.scene > header p { max-width: 14rem; margin: 0.5rem 0 0; color: var(--faint); font-size: 0.875rem }
 
 h1 { margin: 0; font-size: 1.75rem; font-weight: 500; line-height: 1; color: var(--gold) }
 h1 i { font-weight: 400; color: var(--ivory) }

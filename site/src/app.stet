@@ -1,13 +1,21 @@
+import ./views/dial { Dial }
+import ./views/ladder { Ladder }
 import ./views/stage { Stage }
+import ./views/transport { Transport }
 
 view Page() {
   <div class="page dark">
     <main>
-      <Stage/>
-      <header>
-        <h1>"Circles " <i>"within the"</i> " Gong"</h1>
-        <p>"Zoom in, and the music slows down and fills with finer patterns."</p>
-      </header>
+      <div class="scene">
+        <Stage/>
+        <header>
+          <h1>"Circles " <i>"within the"</i> " Gong"</h1>
+          <p>"Zoom in, and the music slows down and fills with finer patterns."</p>
+        </header>
+        <Dial/>
+        <Ladder/>
+      </div>
+      <Transport/>
     </main>
   </div>
 }

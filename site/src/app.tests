@@ -1,8 +1,83 @@
 import test_tabs { css, open_tab, wait }
+import ./helpers { degrees, open_page, settle, text_of }
 
-test "the page opens on the gong" with test_tabs {
+with test_tabs
+
+test "the page opens on the gong" {
   tab = open_tab("/")
   wait(100ms)
   expect tab.texts(css("h1")) == ["Circles within the Gong"]
   expect tab.color_at(css("canvas"), 640.0, 400.0).a == 255
+}
+
+test "the cycle takes as long as the dial says, and waits while it's paused" {
+  tab = open_page()
+  wait(1s)
+  expect text_of(tab, ".dial span")
+    == "low keys over bamboo tubes | Beat 1 of 16 | 14 seconds a cycle"
+  tab.click("Play")
+  wait(3600ms)
+  tab.click("Pause")
+  wait(5s)
+  expect text_of(tab, ".beat") == "Beat 5 of 16" and degrees(tab).is_near(92.6, 1.5)
+  tab.click("Play")
+  wait(10_500ms)
+  expect text_of(tab, ".beat") == "Beat 1 of 16" and degrees(tab).is_near(2.6, 2.5)
+}
+
+test "each ring doubles the beats and stretches the cycle, and the place stays the same" {
+  tab = open_page()
+  tab.click("Play")
+  wait(4s)
+  tab.click("Pause")
+  place = degrees(tab)
+  for (ring, beat, seconds) in [
+    ("Gong, 4 beats", "2 of 4", 9),
+    ("Saron, 32 beats", "10 of 32", 19),
+    ("Kempul, 8 beats", "3 of 8", 11),
+    ("Gendèr, 128 beats", "37 of 128", 36),
+  ] {
+    tab.click(ring)
+    settle()
+    expect text_of(tab, ".beat, .cycle") == "Beat {beat} | {seconds} seconds a cycle"
+    expect tab.attribute(ring, "aria-current") == "true" and degrees(tab) == place
+  }
+}
+
+test "zooming while it plays slows the hand, and never makes it jump" {
+  tab = open_page()
+  tab.click("Play")
+  wait(1s)
+  tab.click("Gambang, 512 beats")
+  var before = degrees(tab)
+  for _ in 0..15 {
+    wait(200ms)
+    expect 0.7 < degrees(tab) - before < 6.0
+    before = degrees(tab)
+  }
+
+  wait(4s)
+  expect (degrees(tab) - before).is_near(20.0, 0.5)
+}
+
+test "quick presses of the zoom buttons add up, and stop at the gongs" {
+  tab = open_page()
+  tab.type("Depth", "2400")
+  tab.click("Zoom in")
+  tab.click("Zoom in")
+  settle()
+  expect text_of(tab, ".depth") == "Depth 5.0"
+  expect text_of(tab, ".sounding .name") == "Gong | Kempul | Slenthem | Saron | Bonang"
+  for _ in 0..4 { tab.click("Zoom out") }
+  settle()
+  expect text_of(tab, ".sounding .name") == "Gong" and tab.is_disabled("Zoom out")
+}
+
+test "it plays on in a hidden tab" {
+  tab = open_page()
+  tab.click("Play")
+  tab.hide()
+  wait(7100ms)
+  tab.show()
+  expect text_of(tab, ".beat") == "Beat 9 of 16"
 }

@@ -1,7 +1,6 @@
 // Draws the gong, and the circles that nest within it.
 import browser
 import math { pi, tau }
-import ../rules/playhead { tick_length }
 import ../rules/ring { Ring }
 import ../rules/score { score }
 import ./camera { Circle }
@@ -17,7 +16,8 @@ pub fn draw_gong(pen: Pen, scene: Scene) {
   rim = Circle { ..track, radius: track.radius * rim_share }
   boss = Circle { ..track, radius: track.radius * boss_share }
   hum = scene.afterglow(0, 5.0)
-  fill_glow(pen, rim, tint(:gong, 30, 0.2 + 0.25 * hum), tint(:kempul, 16, 0.22))
+  warmth = 0.7.pow(scene.rings_past(:gong))
+  fill_glow(pen, rim, tint(:kempul, 30, 0.2 * warmth + 0.25 * hum), tint(:bonang, 14, 0.3 * warmth))
   stroke_circle(pen, rim, tint(:gong, 55, 0.75), 2.5)
   stroke_circle(pen, Circle { ..rim, radius: rim.radius + 7.0 }, tint(:gong, 50, 0.3), 1.0)
   fill_dome(pen, boss, tint(:gong, 34), tint(:kempul, 9))
@@ -30,12 +30,14 @@ pub fn draw_gaps(pen: Pen, scene: Scene, ring: Ring) {
   hint = (0.3 + 0.08 * scene.rings_past(ring)).clamp(0.0, 0.3)
   if hint == 0.0 { return }
   presence = scene.presence(ring)
-  playing = ring.beat_at(scene.camera.place / tick_length)
+
+  // The outer circles lose their color as they grow, or all the layers would add up to mud.
+  wash = presence * 0.55.pow(max(scene.rings_past(ring), 0.0))
   for beat in 0..ring.beats {
     circle = scene.camera.gap_after(ring, beat)
     if not scene.camera.can_see(circle) { continue }
     if presence > 0.0 {
-      fill_circle(pen, circle, tint(ring, 48, presence * if beat == playing { 0.2 } else { 0.055 }))
+      fill_circle(pen, circle, tint(ring, 52, wash * (0.1 + 0.3 * swell_of(scene, ring, beat))))
     }
 
     stroke_circle(pen, circle, tint(ring, 66, hint + 0.15 * presence), 1.0)
@@ -43,7 +45,13 @@ pub fn draw_gaps(pen: Pen, scene: Scene, ring: Ring) {
   }
 }
 
-// An arc swells from each ornament to the note that it lands on. It goes over the top if the
+// A gap fills with light as the needle crosses it, and empties once its last note has been struck.
+fn swell_of(scene: Scene, ring: Ring, beat: Int) -> F64 {
+  crossed = scene.ticks_since(beat * ring.spacing) / F64(ring.spacing)
+  if crossed < 1.0 { crossed.sqrt() } else { max(2.0 - crossed, 0.0).powi(3) }
+}
+
+// An arc brightens from each ornament to the note that it lands on. It goes over the top if the
 // ornament is the higher of the two, and underneath if it's the lower.
 fn draw_lead(pen: Pen, scene: Scene, ring: Ring, beat: Int) {
   melody = score.melody(ring)
@@ -51,15 +59,15 @@ fn draw_lead(pen: Pen, scene: Scene, ring: Ring, beat: Int) {
   circle = scene.camera.gap_after(ring, beat)
   from = scene.camera.point_of(beat * ring.spacing)
   to = scene.camera.point_of((beat + 1) * ring.spacing)
-  swell = pen.create_linear_gradient(from.x, from.y, to.x, to.y)
-  swell.add_color_stop(0, tint(ring, 62, 0.1 * scene.presence(ring)))
-  swell.add_color_stop(1, tint(ring, 74, scene.presence(ring)))
+  light = pen.create_linear_gradient(from.x, from.y, to.x, to.y)
+  light.add_color_stop(0, tint(ring, 62, 0.1 * scene.presence(ring)))
+  light.add_color_stop(1, tint(ring, 74, scene.presence(ring)))
 
   turn = scene.camera.angle_of(F64(beat * ring.spacing))
   (x, y) = (circle.center.x, circle.center.y)
   pen.begin_path()
   pen.arc(x, y, circle.radius, turn + pi, turn + tau / F64(ring.beats), not is_from_above)
-  pen.stroke_style = swell
+  pen.stroke_style = light
   pen.line_width = 3.0
   pen.stroke()
 }

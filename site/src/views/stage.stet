@@ -14,6 +14,7 @@ fn keep_painted(canvas: HTMLCanvasElement) {
   var painted: Scene? = none
   loop {
     _ = await Window.next_frame()
+    player.catch_up()
     scene = scene_for(F64(canvas.client_width), F64(canvas.client_height))
     if painted != scene { paint(canvas, scene) }
     painted = scene
@@ -22,5 +23,6 @@ fn keep_painted(canvas: HTMLCanvasElement) {
 
 fn scene_for(width: F64, height: F64) -> Scene {
   depth = player.playhead.depth
-  Scene { camera: Camera(width, height, depth, player.playhead.place()), depth, is_sounding: false }
+  camera = Camera(width, height, depth, player.playhead.place())
+  Scene { camera, depth, is_sounding: player.is_playing }
 }

@@ -1,0 +1,19 @@
+.dial {
+  position: absolute;
+  inset: 1rem 1.25rem auto auto;
+  display: flex;
+  align-items: center;
+  gap: 0.875rem;
+  pointer-events: none;
+}
+
+p { display: grid; margin: 0; color: var(--faint); font-size: 0.8125rem; line-height: 1.35; text-align: right }
+
+.ring { color: var(--ivory); font: 500 1.25rem var(--font-heading) }
+.beat { color: var(--ivory); font-variant-numeric: tabular-nums }
+
+svg { width: 5.5rem }
+
+.track { fill: #0f0b14b0; stroke: #f0c67466; stroke-width: 1.5 }
+.gong { fill: var(--gold) }
+.hand { fill: var(--ivory) }

@@ -1,0 +1,27 @@
+// The list of rings, which shows how deep the listener is and takes her to any of them.
+import ../picture/ink { hue_of }
+import ../player
+import ../rules/depth { depth_of, nearest_ring, presence }
+import ../rules/ring { Ring }
+
+pub view Ladder() {
+  live here = nearest_ring(player.playhead.depth)
+
+  <nav aria-label="Rings">
+    <p aria-hidden="true"><span>"Ring"</span><span>"Beats"</span></p>
+    for ring in Ring.all {
+      <button
+        class="plain"
+        class.sounding={presence(ring, player.playhead.depth) > 0}
+        style.--hue={hue_of(ring)}
+        aria-label="{ring.title}, {ring.beats} beats"
+        aria-current={ring == @here}
+        on.click={player.zoom_to(depth_of(ring))}
+      >
+        <span class="level">"{Int(ring) + 1}"</span>
+        <span class="name">{ring.title}</span>
+        <span class="beats">"{ring.beats}"</span>
+      </button>
+    }
+  </nav>
+}

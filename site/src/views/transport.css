@@ -1,0 +1,18 @@
+.transport {
+  display: flex;
+  align-items: center;
+  gap: 0.75rem;
+  padding: 0.75rem 1.25rem;
+  border-top: 1px solid var(--line);
+  background: var(--panel);
+}
+
+button { min-height: 2.75rem; border-radius: 2rem }
+button.icon { min-width: 2.75rem }
+
+.play { width: 7rem }
+
+.zoom { display: flex; flex: 1; align-items: center; gap: 0.25rem; min-width: 0 }
+.zoom input { flex: 1; min-width: 0 }
+
+.depth { width: 4.75rem; color: var(--faint); font-size: 0.875rem; font-variant-numeric: tabular-nums; white-space: nowrap }
