@@ -1,0 +1,48 @@
+// Works out the page's sounds, sample by sample. Nothing is recorded.
+import math { tau }
+import random
+import ./voices { Partial, Voice }
+
+// One stroke of note 0. The speaker plays it faster or slower for the other notes.
+pub fn stroke_of(voice: Voice, rate: F64) -> List<F32> {
+  seconds = voice.partials.map(partial => partial.seconds).max() else 0.0
+  var wave = List.filled((seconds * rate).to_int_clamped(), 0.0)
+  for partial in voice.partials { add_partial(edit wave, partial, voice.hertz, rate) }
+
+  // It rises from silence and returns to it, so that neither end clicks.
+  total = voice.partials.sum(partial => partial.level)
+  attack = voice.attack_ms / 1000.0 * rate
+  List.filled_by(wave.size, i => {
+    edge = min(F64(min(i, wave.size - 1 - i)) / attack, 1.0)
+    F32(wave[i] * edge / total)
+  })
+}
+
+// A fading sine is a point that spirals inward, and turning a point is far quicker than calling
+// `sin`.
+fn add_partial(edit wave: [F64], partial: Partial, hertz: F64, rate: F64) {
+  turn = tau * hertz * partial.ratio / rate
+  fade = 0.001.pow(1.0 / (partial.seconds * rate))
+  (cos, sin) = (fade * turn.cos(), fade * turn.sin())
+  var x = partial.level, y = 0.0
+  for i in 0..min(wave.size, (2.0 * partial.seconds * rate).to_int_clamped()) {
+    wave[i] += y
+    next_x = x * cos - y * sin
+    y = x * sin + y * cos
+    x = next_x
+  }
+}
+
+// The echo of one clap in an open pavilion: noise that grows duller as it fades. Each ear gets its
+// own seed.
+pub fn echo_of_hall(seed: Int, rate: F64) -> List<F32> {
+  count = (2.6 * rate).to_int_clamped()
+  var noise = random.new(seed), echo = List<F32>(), smoothed = 0.0
+  for i in 0..count {
+    left = 1.0 - F64(i) / F64(count)
+    smoothed += (2.0 * noise.float() - 1.0 - smoothed) * (0.08 + 0.4 * left)
+    echo.push(F32(smoothed * left.powi(4)))
+  }
+
+  echo
+}

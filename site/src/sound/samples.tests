@@ -1,0 +1,48 @@
+import ../rules/ring { Ring }
+import ./voices { voice_of }
+
+const rate = 16_000.0
+
+// How much of one frequency there is in the first fifth of a second.
+fn strength(wave: [F32], hertz: F64) -> F64 {
+  var across = 0.0, down = 0.0
+  for i, sample in wave[..3_200] {
+    across += F64(sample) * (tau * hertz * F64(i) / rate).cos()
+    down += F64(sample) * (tau * hertz * F64(i) / rate).sin()
+  }
+
+  across.hypot(down)
+}
+
+fn peak(wave: [F32]) -> F32 { wave.map(sample => sample.abs()).max() else 0.0 }
+
+test "a stroke can be heard, never clips, dies away, and doesn't click" {
+  wave = stroke_of(voice_of(each(Ring.all)), rate)
+  expect 0.5 < peak(wave) <= 1.0
+  expect peak(wave[wave.size * 9 / 10..]) < 0.005
+  expect wave.first() == 0.0 and wave.last() == 0.0
+}
+
+test "every instrument is tuned to an octave of the great gong" {
+  (ring, hertz) = each(
+    (Ring.gong, 66.0),
+    (:kempul, 132.0),
+    (:slenthem, 264.0),
+    (:saron, 528.0),
+    (:bonang, 264.0),
+    (:gender, 528.0),
+    (:peking, 1056.0),
+    (:gambang, 528.0),
+  )
+
+  wave = stroke_of(voice_of(ring), rate)
+  for off_pitch in [0.87, 1.15] {
+    expect strength(wave, hertz) > 5.0 * strength(wave, hertz * off_pitch)
+  }
+}
+
+test "the hall's echo fades, and differs from ear to ear" {
+  echo = echo_of_hall(1, rate)
+  expect peak(echo[..1_000]) > 0.3 and peak(echo[echo.size - 1_000..]) < 0.001
+  expect echo != echo_of_hall(2, rate)
+}
