@@ -1,7 +1,12 @@
+import ./player
+import ./sound/speaker { Speaker }
+import ./sound/web_audio { WebAudio }
 import ./views/dial { Dial }
 import ./views/ladder { Ladder }
 import ./views/stage { Stage }
 import ./views/transport { Transport }
+
+with Speaker = WebAudio {}
 
 view Page() {
   <div class="page dark">
@@ -14,6 +19,11 @@ view Page() {
         </header>
         <Dial/>
         <Ladder/>
+        if player.has_no_sound {
+          <p class="no-sound" role="alert">
+            "This browser can't make sound, but you can still watch."
+          </p>
+        }
       </div>
       <Transport/>
     </main>

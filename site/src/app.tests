@@ -1,7 +1,7 @@
 import test_tabs { css, open_tab, wait }
-import ./helpers { degrees, open_page, settle, text_of }
+import ./helpers { Ear, degrees, open_page, settle, text_of }
 
-with test_tabs
+with test_tabs, Speaker = Ear {}
 
 test "the page opens on the gong" {
   tab = open_tab("/")

@@ -1,5 +1,27 @@
 // What the page's tests have in common.
 import test_tabs { BrowserTab, css, open_tab, wait }
+import ./rules/ring { Ring }
+import ./sound/mix { Tone }
+import ./sound/speaker { Speaker }
+
+pub data Heard { ms: F64, tone: Tone }
+
+// A speaker that writes down what it's given.
+pub data Ear { heard: List<Heard> = [], volume: F64 = 1.0, can_wake: Bool = true }
+
+pub Ear is Speaker {
+  fn wake(self) -> Bool { @can_wake }
+
+  fn play(edit self, tones: [Tone], now_ms: Int, wait_ms: F64) {
+    for tone in tones { @heard.push(Heard { ms: F64(now_ms) + wait_ms, tone }) }
+  }
+
+  fn set_volume(edit self, volume: F64) { @volume = volume }
+}
+
+pub fn heard_from(heard: [Heard], ring: Ring) -> List<Heard> {
+  heard.filter(it => it.tone.ring == ring)
+}
 
 // Few frames make a long wait quick, and the music mustn't depend on them.
 pub fn open_page() -> BrowserTab {

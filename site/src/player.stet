@@ -1,19 +1,41 @@
-// The player owns the playhead, and moves it as time passes.
+// The player owns the playhead, moves it as time passes, and sounds what it reaches.
 import ./rules/depth { depth_of, one_ring }
 import ./rules/playhead { Playhead, notice_ms }
+import ./rules/ring { Tick }
+import ./rules/score { score }
+import ./rules/stroke { strokes_at }
+import ./sound/mix { tone_for }
+import ./sound/speaker { Speaker }
 
 // The piece opens with three rings, so there's a tune to hear and somewhere to go either way.
 pub var playhead = Playhead(depth_of(:slenthem))
 pub var is_playing = false
+pub var has_no_sound = false
 
 var opened_at = Clock.monotonic()
 var caught_up_ms = 0
 
 live is_moving = @is_playing or @playhead.depth != @playhead.goal
 
-pub fn toggle() { @is_playing = not @is_playing }
+pub fn toggle() {
+  if @is_playing { pause() } else { play() }
+}
 
-pub fn zoom_to(depth: Int) { @playhead.zoom_to(depth) }
+pub fn play() {
+  @has_no_sound = not Speaker.wake()
+  catch_up()
+  @is_playing = true
+}
+
+fn pause() {
+  catch_up()
+  @is_playing = false
+}
+
+pub fn zoom_to(depth: Int) {
+  catch_up()
+  @playhead.zoom_to(depth)
+}
 
 // These go to the next whole ring, counting from the goal, so that quick presses add up.
 pub fn zoom_in() { zoom_to((@playhead.goal + 1).round_up(one_ring)) }
@@ -22,23 +44,29 @@ pub fn zoom_out() { zoom_to((@playhead.goal - 1).round_down(one_ring)) }
 
 // A hidden tab gets no frames, so it's this timer that keeps the music going.
 task follow_clock {
-  run while @is_moving
-
-  @caught_up_ms = clock_ms()
   loop {
+    await until @is_moving
     catch_up()
     await sleep(40ms)
   }
 }
 
-// The picture calls this before each frame too, so that it moves smoothly.
+// Brings the playhead up to the present. That's also done before each frame, so that the picture
+// moves smoothly, and before each change, so that the change starts from now.
 pub fn catch_up() {
   now = clock_ms()
   elapsed = (now - @caught_up_ms).clamp(0, notice_ms)
   @caught_up_ms = now
-  if not @is_moving { return }
   @playhead.glide(elapsed)
-  if @is_playing { @playhead.advance(elapsed) }
+  if not @is_playing { return }
+  @playhead.advance(elapsed)
+  for cue in @playhead.take_cues() { strike(cue.tick, cue.wait_ms) }
+}
+
+fn strike(tick: Tick, wait_ms: F64) {
+  depth = @playhead.depth
+  tones = strokes_at(score, tick, depth).map(stroke => tone_for(stroke, depth, :slendro))
+  if not tones.is_empty() { Speaker.play(tones, @caught_up_ms, wait_ms) }
 }
 
 // Counting from one moment means that the fractions of a millisecond aren't lost at each step.

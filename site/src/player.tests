@@ -1,0 +1,68 @@
+import test_tabs { role, wait }
+import ./helpers { Ear, Heard, heard_from, open_page, settle, text_of }
+import ./rules/ring { Ring }
+
+with test_tabs, Speaker = Ear {}
+
+test "zoomed out, all that's heard is four gongs, evenly spaced" {
+  tab = open_page()
+  tab.click("Gong, 4 beats")
+  settle()
+  expect Speaker.heard.is_empty()
+  tab.click("Play")
+  wait(8s)
+  heard = Speaker.heard
+  expect heard.map(it => it.tone.ring) == [:gong, :gong, :gong, :gong]
+  expect heard.map(it => it.tone.ratio.round_to(2)) == [1.0, 1.51, 2.0, 1.32]
+  for i, it in heard { expect (it.ms - heard[0].ms).is_near(2_250.0 * F64(i), 2.0) }
+}
+
+// Whenever the child is in, it must strike with the parent, on the same note, and once in between.
+fn expect_nested(heard: [Heard], parent: Ring, child: Ring) {
+  (above, below) = (heard_from(heard, parent), heard_from(heard, child))
+  expect above.size >= 2
+  for i in 0..above.size - 1 {
+    expect below[2 * i].ms == above[i].ms and below[2 * i].tone.ratio == above[i].tone.ratio
+    expect above[i].ms < below[2 * i + 1].ms < above[i + 1].ms
+
+    // A step of sléndro is about 15%.
+    step = below[2 * i + 1].tone.ratio / above[i + 1].tone.ratio
+    expect 1.14 < max(step, 1.0 / step) < 1.16
+  }
+}
+
+test "each ring is heard twice for each stroke of its parent, and steps onto the next" {
+  tab = open_page()
+  tab.click("Gambang, 512 beats")
+  settle()
+  tab.click("Play")
+  wait(4600ms)
+  for level in 3..8 {
+    expect_nested(Speaker.heard, Ring.all[level - 1], Ring.all[level])
+  }
+
+  expect Speaker.heard.count(it => it.ms == Speaker.heard[0].ms) == 8
+}
+
+test "through zooms and a pause, the slenthem's tune goes on with no note lost or repeated" {
+  tab = open_page()
+  tab.click("Play")
+  for control in ["Gendèr, 128 beats", "Pause", "Saron, 32 beats", "Play", "Slenthem, 16 beats"] {
+    wait(1300ms)
+    tab.click(control)
+  }
+
+  wait(3s)
+  tune = heard_from(Speaker.heard, :slenthem).map(it => it.tone.ratio.round_to(2))
+  expect tune == [1.0, 1.15, 1.32, 1.74, 1.51, 1.51, 1.74]
+}
+
+test "a browser with no sound says so, and the picture still plays" {
+  Speaker.can_wake = false
+  tab = open_page()
+  expect not tab.is_visible(role(:alert))
+  tab.click("Play")
+  wait(1s)
+  expect tab.texts(role(:alert)) == ["This browser can't make sound, but you can still watch."]
+  expect text_of(tab, ".beat") == "Beat 2 of 16"
+}

@@ -1,0 +1,13 @@
+// The page's way out to the ear. It's a port, so that a test can listen in.
+import ./mix { Tone }
+
+pub port Speaker {
+  // A browser only allows this in a click or a key press. Returns false if it can't make sound.
+  wake() -> Bool
+
+  // Starts all the tones together, `wait_ms` after the moment `now_ms` on the player's clock.
+  play(tones: [Tone], now_ms: Int, wait_ms: F64)
+
+  // The volume runs from 0 to 1.
+  set_volume(volume: F64)
+}

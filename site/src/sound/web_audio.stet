@@ -1,0 +1,117 @@
+// The real speaker, which plays through the browser's Web Audio.
+import browser
+import ../rules/ring { Ring }
+import ./mix { Tone, seating }
+import ./samples { echo_of_hall, stroke_of }
+import ./speaker { Speaker }
+import ./voices { voice_of }
+
+data Instrument { sample: AudioBuffer, seat: AudioNode }
+data Hall { context: AudioContext, instruments: List<Instrument>, volume: GainNode }
+
+var hall: Hall? = none
+
+// How many seconds the audio clock is ahead of the player's.
+var clock_lead = 0.0
+
+var beats_while_suspended = 0
+
+pub data WebAudio {}
+
+pub WebAudio is Speaker {
+  fn wake(self) -> Bool { open_hall() }
+
+  fn play(self, tones: [Tone], now_ms: Int, wait_ms: F64) { strike_all(tones, now_ms, wait_ms) }
+
+  fn set_volume(self, volume: F64) { fade_to(volume) }
+}
+
+fn open_hall() -> Bool {
+  if @hall is none and window.supports("AudioContext") { @hall = build_hall(AudioContext()) }
+  context = @hall?.context else return false
+  if context.state != :running { resume(context) }
+  true
+}
+
+fn strike_all(tones: [Tone], now_ms: Int, wait_ms: F64) {
+  room = @hall else return
+
+  // A suspended context keeps its strokes, and would sound them all at once when it resumed. It's
+  // still given the first two, since a new context takes a moment to start.
+  @beats_while_suspended = if room.context.state == :running {
+    0
+  } else {
+    @beats_while_suspended + 1
+  }
+
+  if @beats_while_suspended > 2 { return }
+
+  start = audio_time(room.context, now_ms, wait_ms)
+  for tone in tones { strike(room, tone, start) }
+}
+
+fn fade_to(volume: F64) {
+  room = @hall else return
+  room.volume.gain.set_target_at_time(volume * volume, room.context.current_time, 0.02)
+}
+
+// If the browser refuses, the next press of Play asks again.
+action resume(context: AudioContext) {
+  restart if running
+
+  await context.resume() catch _ {}
+}
+
+// The instruments are heard directly and as an echo. A limiter keeps the great gong, with every
+// ring on top of it, from clipping.
+fn build_hall(context: AudioContext) -> Hall {
+  floor = GainNode(context, gain: 0.8)
+  echo = ConvolverNode(context, buffer: buffer_of(context, [
+    echo_of_hall(1, context.sample_rate),
+    echo_of_hall(2, context.sample_rate),
+  ]))
+
+  limiter = DynamicsCompressorNode(context, threshold: -9, knee: 6, ratio: 12, attack: 0.002)
+  volume = GainNode(context)
+  floor.connect(limiter)
+  floor.connect(echo).connect(GainNode(context, gain: 0.5)).connect(limiter)
+  limiter.connect(volume).connect(context.destination)
+
+  var instruments = List<Instrument>()
+  for ring in Ring.all {
+    seat = StereoPannerNode(context, pan: seating(ring).1)
+    seat.connect(floor)
+    sample = buffer_of(context, [stroke_of(voice_of(ring), context.sample_rate)])
+    instruments.push(Instrument { sample, seat })
+  }
+
+  Hall { context, instruments, volume }
+}
+
+fn buffer_of(context: AudioContext, channels: [List<F32>]) -> AudioBuffer {
+  buffer = context.create_buffer(channels.size, channels[0].size, context.sample_rate)
+  for number, samples in channels { buffer.copy_to_channel(samples, number) }
+  buffer
+}
+
+// The audio clock moves in jumps of a few milliseconds. Following it slowly keeps those out of the
+// rhythm, and a large gap, as after a sleep, is closed at once.
+fn audio_time(context: AudioContext, now_ms: Int, wait_ms: F64) -> F64 {
+  now = F64(now_ms) / 1000.0
+  error = context.current_time - now - @clock_lead
+  @clock_lead += if error.abs() > 0.06 { error } else { error / 100.0 }
+
+  // Even a late stroke gets a moment's notice, or its tones would each start as they were made.
+  max(now + @clock_lead + wait_ms / 1000.0, context.current_time + 0.02)
+}
+
+fn strike(room: Hall, tone: Tone, start: F64) {
+  instrument = room.instruments[Int(tone.ring)]
+  source = AudioBufferSourceNode(room.context, buffer: instrument.sample, playback_rate: tone.ratio)
+  damper = GainNode(room.context, gain: tone.loudness)
+  damping = tone.seconds / 8.0
+  damper.gain.set_target_at_time(0, start + tone.seconds, damping)
+  source.connect(damper).connect(instrument.seat)
+  source.start(start)
+  source.stop(start + tone.seconds + 8.0 * damping)
+}
