@@ -35,6 +35,13 @@ pub fn settle() { wait(3s) }
 
 pub fn text_of(tab: BrowserTab, selector: Str) -> Text { tab.texts(css(selector)).join(" | ") }
 
+// A point of the picture, as an offset from its middle. At the opening depth, that's the gong's
+// boss.
+pub fn from_middle(tab: BrowserTab, across: F64, down: F64) -> (F64, F64) {
+  box = tab.bounding_box(css("canvas"))
+  (box.width / 2.0 + across, box.height / 2.0 + down)
+}
+
 // Which way the dial's hand points, in degrees clockwise from the great gong.
 pub fn degrees(tab: BrowserTab) -> F64 {
   transform = tab.attribute(css(".hand"), "transform") else panic("the hand has no transform")

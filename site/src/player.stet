@@ -1,5 +1,5 @@
 // The player owns the playhead, moves it as time passes, and sounds what it reaches.
-import ./rules/depth { depth_of, one_ring }
+import ./rules/depth { depth_of, nearest_ring, one_ring }
 import ./rules/playhead { Playhead, notice_ms }
 import ./rules/ring { Tick }
 import ./rules/score { score }
@@ -12,9 +12,14 @@ pub var playhead = Playhead(depth_of(:slenthem))
 pub var is_playing = false
 pub var has_no_sound = false
 
+// While a hand is on the picture, the music waits for it.
+var is_held = false
+var plucked_ms = 0
+
 var opened_at = Clock.monotonic()
 var caught_up_ms = 0
 
+pub live is_sounding = @is_playing or @is_held
 live is_moving = @is_playing or @playhead.depth != @playhead.goal
 
 pub fn toggle() {
@@ -22,7 +27,7 @@ pub fn toggle() {
 }
 
 pub fn play() {
-  @has_no_sound = not Speaker.wake()
+  wake_speaker()
   catch_up()
   @is_playing = true
 }
@@ -42,6 +47,37 @@ pub fn zoom_in() { zoom_to((@playhead.goal + 1).round_up(one_ring)) }
 
 pub fn zoom_out() { zoom_to((@playhead.goal - 1).round_down(one_ring)) }
 
+pub fn hold() {
+  wake_speaker()
+  catch_up()
+  @is_held = true
+}
+
+pub fn let_go() {
+  catch_up()
+  @is_held = false
+}
+
+pub fn turn_by(distance: Int) {
+  catch_up()
+  ring = nearest_ring(@playhead.depth)
+  before = ring.beat_at(@playhead.tick())
+  @playhead.turn_by(distance)
+  after = ring.beat_at(@playhead.tick())
+  if @is_held and after != before {
+    pluck(ring.spacing * if distance > 0 { after } else { before })
+  }
+}
+
+// A bead that's pulled past the needle sounds, as in a music box. A quick spin leaves some out.
+fn pluck(tick: Tick) {
+  if @caught_up_ms - @plucked_ms < 70 { return }
+  @plucked_ms = @caught_up_ms
+  strike(tick, 0.0)
+}
+
+fn wake_speaker() { @has_no_sound = not Speaker.wake() }
+
 // A hidden tab gets no frames, so it's this timer that keeps the music going.
 task follow_clock {
   loop {
@@ -58,7 +94,7 @@ pub fn catch_up() {
   elapsed = (now - @caught_up_ms).clamp(0, notice_ms)
   @caught_up_ms = now
   @playhead.glide(elapsed)
-  if not @is_playing { return }
+  if @is_held or not @is_playing { return }
   @playhead.advance(elapsed)
   for cue in @playhead.take_cues() { strike(cue.tick, cue.wait_ms) }
 }

@@ -71,3 +71,13 @@ pub fn Camera.can_see(self, circle: Circle) -> Bool {
   down = max((circle.center.y - @height / 2.0).abs() - @height / 2.0, 0.0)
   across.hypot(down) <= circle.radius
 }
+
+// How far the listener's place moves when the picture is turned from one point to another.
+pub fn Camera.turn_between(self, from: Point, to: Point) -> Int {
+  turns = (@angle_to(from) - @angle_to(to)) / tau
+  ((turns - turns.round()) * F64(cycle_length)).round().to_int_clamped()
+}
+
+fn Camera.angle_to(self, point: Point) -> F64 {
+  (point.x - @track.center.x).atan2(@track.center.y - point.y)
+}

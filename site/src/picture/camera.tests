@@ -38,3 +38,9 @@ test "a circle can be seen if any of it is in the picture" {
   expect camera.can_see(Circle { center: Point { x: 130.0, y: 140.0 }, radius: 51.0 })
   expect not camera.can_see(Circle { center: Point { x: 130.0, y: 140.0 }, radius: 49.0 })
 }
+
+test "pulling the second gong up to the needle moves on a quarter, and a turn takes the short way" {
+  camera = Camera(1000.0, 1000.0, 0, 0)
+  expect camera.turn_between(camera.point_of(128), camera.point_of(0)) == cycle_length / 4
+  expect camera.turn_between(camera.point_of(250), camera.point_of(260)) == -10 * tick_length
+}

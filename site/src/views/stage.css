@@ -3,7 +3,11 @@ canvas {
   inset: 0;
   width: 100%;
   height: 100%;
+  cursor: grab;
+  touch-action: none;
 
   /* The picture fades toward its top, where there are words over it. */
   mask-image: linear-gradient(#0003 1rem, #000 9rem);
 }
+
+canvas:active { cursor: grabbing }

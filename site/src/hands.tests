@@ -1,0 +1,71 @@
+import test_tabs { BrowserTab, css, wait }
+import ./helpers { Ear, degrees, from_middle, heard_from, open_page, settle, text_of }
+import ./sound/speaker { Speaker }
+
+with test_tabs, Speaker = Ear {}
+
+fn point(tab: BrowserTab, across: F64, down: F64) {
+  (x, y) = from_middle(tab, across, down)
+  tab.point_at(css("canvas"), x, y)
+}
+
+fn touch(tab: BrowserTab, finger: Int, across: F64, down: F64) {
+  (x, y) = from_middle(tab, across, down)
+  tab.finger_down(css("canvas"), x, y, finger: finger)
+}
+
+fn slide(tab: BrowserTab, finger: Int, across: F64, down: F64) {
+  (x, y) = from_middle(tab, across, down)
+  tab.finger_move(css("canvas"), x, y, finger: finger)
+}
+
+test "the wheel zooms in and out, and leaves the place alone" {
+  tab = open_page()
+  for _ in 0..20 { tab.scroll_by(css("canvas"), 0.0, -300.0) }
+  settle()
+  expect text_of(tab, ".depth") == "Depth 8.0" and degrees(tab) == 0.0
+  for _ in 0..20 { tab.scroll_by(css("canvas"), 0.0, 300.0) }
+  settle()
+  expect text_of(tab, ".depth") == "Depth 1.0" and degrees(tab) == 0.0
+}
+
+test "a drag turns the cycle and sounds the bead that it pulls past the needle" {
+  tab = open_page()
+  wait(1s)
+  point(tab, 200.0, 20.0)
+  tab.pointer_down()
+  point(tab, 0.0, -200.0)
+  tab.pointer_up()
+  expect degrees(tab) == 95.7 and text_of(tab, ".depth") == "Depth 3.0"
+  expect heard_from(Speaker.heard, :gong).map(it => it.tone.ratio.round_to(2)) == [1.51]
+  expect tab.is_visible("Play")
+}
+
+test "a click starts the music, a drag holds it, and it goes on if the drag is interrupted" {
+  tab = open_page()
+  tab.click(css("canvas"))
+  expect tab.is_visible("Pause")
+  touch(tab, 1, 200.0, 0.0)
+  slide(tab, 1, 200.0, -60.0)
+  held_at = degrees(tab)
+  wait(2s)
+  expect degrees(tab) == held_at
+  tab.cancel_touch()
+  wait(1400ms)
+  expect (degrees(tab) - held_at).is_near(36.0, 2.0)
+}
+
+test "a pinch keeps the place, though one finger slips before it and one after" {
+  tab = open_page()
+  touch(tab, 1, -10.0, -150.0)
+  slide(tab, 1, -50.0, -150.0)
+  expect degrees(tab) > 10.0
+  touch(tab, 2, 50.0, -150.0)
+  slide(tab, 2, 120.0, -150.0)
+  tab.finger_up(finger: 2)
+  slide(tab, 1, -150.0, -150.0)
+  tab.finger_up(finger: 1)
+  settle()
+  expect text_of(tab, ".depth") == "Depth 4.0" and degrees(tab) == 0.0
+  expect tab.is_visible("Play")
+}
