@@ -1,4 +1,5 @@
 // A motif is a figure of eight notes that's hidden in one ring, at one place in the cycle.
+import json { Json }
 import ./ring { Ring }
 
 pub const notes_per_motif = 8
@@ -13,6 +14,8 @@ pub table Motif | title: Str          | ring: Ring | start: Int {
   gecko         | "The gecko"         | :peking    | 256
   moth          | "The moth"          | :gambang   | 496
 }
+
+pub Motif is Json
 
 // No two motifs overlap, even in different rings, so they never want different notes.
 claim every a: Motif, b: Motif { a == b or a.end() <= b.start or b.end() <= a.start }
