@@ -7,6 +7,7 @@
   --panel: #17121d;
   --line: #ffffff1c;
   --gold: #f0c674;
+  --firefly: #eaffa8;
   --ivory: #f7eedd;
   --faint: #b9ad9f;
   --font-heading: "Iowan Old Style", "Palatino Linotype", Palatino, Georgia, "Liberation Serif", serif;
@@ -26,5 +27,3 @@ main { display: grid; grid-template: minmax(0, 1fr) auto / minmax(0, 1fr) }
 
 h1 { margin: 0; font-size: 1.75rem; font-weight: 500; line-height: 1; color: var(--gold) }
 h1 i { font-weight: 400; color: var(--ivory) }
-
-.no-sound { position: absolute; inset: 6rem 1rem auto; margin: 0; text-align: center }

@@ -1,7 +1,7 @@
-import ./player
 import ./sound/speaker { Speaker }
 import ./sound/web_audio { WebAudio }
 import ./views/dial { Dial }
+import ./views/guide { Guide }
 import ./views/ladder { Ladder }
 import ./views/stage { Stage }
 import ./views/transport { Transport }
@@ -19,11 +19,7 @@ view Page() {
         </header>
         <Dial/>
         <Ladder/>
-        if player.has_no_sound {
-          <p class="no-sound" role="alert">
-            "This browser can't make sound, but you can still watch."
-          </p>
-        }
+        <Guide/>
       </div>
       <Transport/>
     </main>

@@ -81,3 +81,13 @@ test "it plays on in a hidden tab" {
   tab.show()
   expect text_of(tab, ".beat") == "Beat 9 of 16"
 }
+
+test "the guide gives a newcomer one step at a time" {
+  tab = open_page()
+  expect text_of(tab, ".advice") == "Press Play, with your sound on."
+  tab.click("Play")
+  expect text_of(tab, ".advice") == "Scroll or pinch to zoom in. Drag to turn the ring."
+  tab.click("Zoom in")
+  expect text_of(tab, ".advice")
+    == "Fireflies gather where a motif hides. Zoom until a flute sings."
+}

@@ -1,6 +1,7 @@
 // What the pointer and the wheel do to the picture. A drag turns it, and a pinch or the wheel
 // zooms.
 import extra/gestures { Motion, Pointers }
+import ./hunter
 import ./picture/camera { Camera, Point }
 import ./player
 import ./rules/depth { one_ring }
@@ -40,7 +41,15 @@ pub fn move(event: PointerEvent) {
 pub fn lift(event: PointerEvent) {
   is_tap = @pointers.lift(event)
   if @pointers.count() == 0 { rest() }
-  if is_tap { player.play() }
+  if is_tap { tap() }
+}
+
+fn tap() {
+  if hunter.quarry(player.playhead) is none {
+    player.play()
+  } else {
+    hunter.try_catch(player.playhead)
+  }
 }
 
 pub fn cancel(event: PointerEvent) {

@@ -20,7 +20,7 @@ pub Ear is Speaker {
 }
 
 pub fn heard_from(heard: [Heard], ring: Ring) -> List<Heard> {
-  heard.filter(it => it.tone.ring == ring)
+  heard.filter(it => it.tone.part == :struck(ring))
 }
 
 // Few frames make a long wait quick, and the music mustn't depend on them.

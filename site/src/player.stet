@@ -1,15 +1,18 @@
 // The player owns the playhead, moves it as time passes, and sounds what it reaches.
-import ./rules/depth { depth_of, nearest_ring, one_ring }
+import ./hunter
+import ./rules/depth { beat_seconds, depth_of, nearest_ring, one_ring }
 import ./rules/playhead { Playhead, notice_ms }
 import ./rules/ring { Tick }
 import ./rules/score { score }
 import ./rules/stroke { strokes_at }
-import ./sound/mix { tone_for }
+import ./sound/mix { flute_tone, tone_for }
 import ./sound/speaker { Speaker }
 
 // The piece opens with three rings, so there's a tune to hear and somewhere to go either way.
 pub var playhead = Playhead(depth_of(:slenthem))
 pub var is_playing = false
+pub var has_played = false
+pub var has_zoomed = false
 pub var has_no_sound = false
 
 // While a hand is on the picture, the music waits for it.
@@ -30,6 +33,7 @@ pub fn play() {
   wake_speaker()
   catch_up()
   @is_playing = true
+  @has_played = true
 }
 
 fn pause() {
@@ -40,6 +44,7 @@ fn pause() {
 pub fn zoom_to(depth: Int) {
   catch_up()
   @playhead.zoom_to(depth)
+  @has_zoomed = true
 }
 
 // These go to the next whole ring, counting from the goal, so that quick presses add up.
@@ -101,7 +106,13 @@ pub fn catch_up() {
 
 fn strike(tick: Tick, wait_ms: F64) {
   depth = @playhead.depth
-  tones = strokes_at(score, tick, depth).map(stroke => tone_for(stroke, depth, :slendro))
+  var tones = strokes_at(score, tick, depth).map(stroke => tone_for(stroke, depth, :slendro))
+  if hunter.hunt.sung_at(tick, depth) is some(motif) {
+    tones.push(
+      flute_tone(score.note_at(motif.ring, tick), beat_seconds(motif.ring, depth), :slendro)
+    )
+  }
+
   if not tones.is_empty() { Speaker.play(tones, @caught_up_ms, wait_ms) }
 }
 

@@ -12,7 +12,7 @@ test "zoomed out, all that's heard is four gongs, evenly spaced" {
   tab.click("Play")
   wait(8s)
   heard = Speaker.heard
-  expect heard.map(it => it.tone.ring) == [:gong, :gong, :gong, :gong]
+  expect heard.size == 4 and heard_from(heard, :gong) == heard
   expect heard.map(it => it.tone.ratio.round_to(2)) == [1.0, 1.51, 2.0, 1.32]
   for i, it in heard { expect (it.ms - heard[0].ms).is_near(2_250.0 * F64(i), 2.0) }
 }

@@ -45,6 +45,10 @@ pub fn cycle_ms(depth: Depth) -> Int {
   cycle_ms_of(outer) + (cycle_ms_of(inner) - cycle_ms_of(outer)) * between / one_ring
 }
 
+pub fn beat_seconds(ring: Ring, depth: Depth) -> F64 {
+  F64(cycle_ms(depth)) / F64(1000 * ring.beats)
+}
+
 // A ring fades in over the stretch between its parent's depth and its own, and stays from then on.
 pub fn presence(ring: Ring, depth: Depth) -> Presence {
   claim (result > 0) == (depth > depth_of(ring) - one_ring)

@@ -1,3 +1,4 @@
+import ../rules/depth { cycle_ms }
 import ../rules/ring { Tick }
 import ../rules/score { score }
 import ../rules/stroke { strokes_at }

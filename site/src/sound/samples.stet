@@ -1,7 +1,7 @@
 // Works out the page's sounds, sample by sample. Nothing is recorded.
 import math { tau }
 import random
-import ./voices { Partial, Voice }
+import ./voices { Partial, Voice, flute_hertz }
 
 // One stroke of note 0. The speaker plays it faster or slower for the other notes.
 pub fn stroke_of(voice: Voice, rate: F64) -> List<F32> {
@@ -31,6 +31,23 @@ fn add_partial(edit wave: [F64], partial: Partial, hertz: F64, rate: F64) {
     y = x * sin + y * cos
     x = next_x
   }
+}
+
+// One long breath of note 0 on the suling, a bamboo flute. It scoops up to the note, and a vibrato
+// sets in as it's held.
+pub fn breath_of_flute(rate: F64) -> List<F32> {
+  var noise = random.new(0), wave = List<F32>(), phase = 0.0, air = 0.0
+  for i in 0..(5.0 * rate).to_int_clamped() {
+    time = F64(i) / rate
+    scoop = 0.025 * max(1.0 - time / 0.08, 0.0)
+    vibrato = 0.008 * min(time / 0.6, 1.0) * (tau * 4.4 * time).sin()
+    phase += tau * flute_hertz * (1.0 - scoop + vibrato) / rate
+    air += (2.0 * noise.float() - 1.0 - air) * 0.25
+    pipe = 0.66 * phase.sin() + 0.16 * (2.0 * phase).sin() + 0.09 * (3.0 * phase).sin()
+    wave.push(F32((pipe + 0.09 * air) * min(time / 0.045, 1.0)))
+  }
+
+  wave
 }
 
 // The echo of one clap in an open pavilion: noise that grows duller as it fades. Each ear gets its

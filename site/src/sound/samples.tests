@@ -41,6 +41,14 @@ test "every instrument is tuned to an octave of the great gong" {
   }
 }
 
+test "the flute is in tune with the bronze, and holds its note" {
+  wave = breath_of_flute(rate)
+  expect wave.first() == 0.0 and 0.5 < peak(wave[wave.size - 1_000..]) and peak(wave) <= 1.0
+  for off_pitch in [460.0, 607.0] {
+    expect strength(wave, 528.0) > 5.0 * strength(wave, off_pitch)
+  }
+}
+
 test "the hall's echo fades, and differs from ear to ear" {
   echo = echo_of_hall(1, rate)
   expect peak(echo[..1_000]) > 0.3 and peak(echo[echo.size - 1_000..]) < 0.001

@@ -3,6 +3,7 @@
 import ../rules/ring { Ring }
 
 const great_gong_hertz = 66.0
+pub const flute_hertz = 8.0 * great_gong_hertz
 
 // One of those frequencies, as a multiple of the note's. It takes `seconds` to fade to nothing.
 pub data Partial { ratio: F64, level: F64, seconds: F64 }

@@ -2,12 +2,12 @@
 import browser
 import ../rules/ring { Ring }
 import ./mix { Tone, seating }
-import ./samples { echo_of_hall, stroke_of }
+import ./samples { breath_of_flute, echo_of_hall, stroke_of }
 import ./speaker { Speaker }
 import ./voices { voice_of }
 
 data Instrument { sample: AudioBuffer, seat: AudioNode }
-data Hall { context: AudioContext, instruments: List<Instrument>, volume: GainNode }
+data Hall { context: AudioContext, struck: List<Instrument>, flute: Instrument, volume: GainNode }
 
 var hall: Hall? = none
 
@@ -77,18 +77,23 @@ fn build_hall(context: AudioContext) -> Hall {
   floor.connect(echo).connect(GainNode(context, gain: 0.5)).connect(limiter)
   limiter.connect(volume).connect(context.destination)
 
-  var instruments = List<Instrument>()
+  var struck = List<Instrument>()
   for ring in Ring.all {
-    seat = StereoPannerNode(context, pan: seating(ring).1)
-    seat.connect(floor)
-    sample = buffer_of(context, [stroke_of(voice_of(ring), context.sample_rate)])
-    instruments.push(Instrument { sample, seat })
+    wave = stroke_of(voice_of(ring), context.sample_rate)
+    struck.push(instrument_on(floor, wave, seating(ring).1))
   }
 
-  Hall { context, instruments, volume }
+  flute = instrument_on(floor, breath_of_flute(context.sample_rate), 0.0)
+  Hall { context, struck, flute, volume }
 }
 
-fn buffer_of(context: AudioContext, channels: [List<F32>]) -> AudioBuffer {
+fn instrument_on(floor: AudioNode, wave: List<F32>, pan: F64) -> Instrument {
+  seat = StereoPannerNode(floor.context, pan: pan)
+  seat.connect(floor)
+  Instrument { sample: buffer_of(floor.context, [wave]), seat }
+}
+
+fn buffer_of(context: BaseAudioContext, channels: [List<F32>]) -> AudioBuffer {
   buffer = context.create_buffer(channels.size, channels[0].size, context.sample_rate)
   for number, samples in channels { buffer.copy_to_channel(samples, number) }
   buffer
@@ -106,7 +111,7 @@ fn audio_time(context: AudioContext, now_ms: Int, wait_ms: F64) -> F64 {
 }
 
 fn strike(room: Hall, tone: Tone, start: F64) {
-  instrument = room.instruments[Int(tone.ring)]
+  instrument = if tone.part is :struck(ring) { room.struck[Int(ring)] } else { room.flute }
   source = AudioBufferSourceNode(room.context, buffer: instrument.sample, playback_rate: tone.ratio)
   damper = GainNode(room.context, gain: tone.loudness)
   damping = tone.seconds / 8.0

@@ -16,3 +16,6 @@ button.icon { min-width: 2.75rem }
 .zoom input { flex: 1; min-width: 0 }
 
 .depth { width: 4.75rem; color: var(--faint); font-size: 0.875rem; font-variant-numeric: tabular-nums; white-space: nowrap }
+
+.catch { transition: background 0.4s, color 0.4s, box-shadow 0.4s }
+.catch.calling { background: var(--firefly); color: var(--night); box-shadow: 0 0 1.5rem #e8ff9a80 }

@@ -1,5 +1,6 @@
 // The bar of controls under the picture.
 import icons { Icon }
+import ../hunter
 import ../player
 import ../rules/depth { deepest, depth_text }
 
@@ -43,5 +44,12 @@ pub view Transport() {
       </button>
       <span class="depth">"Depth {depth_text(@goal)}"</span>
     </div>
+    <button
+      class="catch"
+      class.calling={hunter.quarry(player.playhead) is not none}
+      on.click={hunter.try_catch(player.playhead)}
+    >
+      <Icon name={icons.sparkles}/>"Catch"
+    </button>
   </div>
 }

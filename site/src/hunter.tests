@@ -1,0 +1,50 @@
+import test_tabs { BrowserTab, css, wait }
+import ./helpers { Ear, open_page, settle, text_of }
+import ./sound/speaker { Speaker }
+
+with test_tabs, Speaker = Ear {}
+
+fn reply_to_catch(tab: BrowserTab) -> Text {
+  tab.click("Catch")
+  text_of(tab, ".advice")
+}
+
+fn flute_pitches() -> List<F64> {
+  Speaker.heard.filter(it => it.tone.part == :flute).map(it => it.tone.ratio.round_to(2))
+}
+
+test "the hints lead to the first motif, which the flute sings and she catches once" {
+  set_time_limit(2m)
+  tab = open_page()
+  expect reply_to_catch(tab) == "Nothing here. Something stirs 1 ring deeper."
+  tab.click("Zoom in")
+  settle()
+
+  // The stairs begin on the saron's tenth beat, which is 9/32 of 19 seconds in.
+  expect reply_to_catch(tab) == "Not yet. Something hides in this ring, 6 seconds ahead."
+  tab.click("Play")
+  wait(5s)
+  expect flute_pitches().is_empty() and tab.count(css(".calling")) == 0
+  wait(5s)
+  expect flute_pitches() == [1.32, 1.51, 1.51, 1.74, 1.51, 1.74, 1.74, 2.0]
+  expect tab.count(css(".calling")) == 1 and tab.is_visible("A flute is singing. Catch it!")
+  expect reply_to_catch(tab) == "Caught! The temple stairs. 6 to go."
+  expect reply_to_catch(tab) == "The temple stairs is already yours."
+  expect tab.count(css(".calling")) == 0
+}
+
+test "a tap on the picture catches a motif too, and it's still caught after a reload" {
+  tab = open_page()
+  tab.click("Bonang, 64 beats")
+  settle()
+  tab.click("Play")
+  wait(4s)
+  tab.click(css("canvas"))
+  tab.reload()
+  tab.set_frame_rate(2)
+  tab.click("Bonang, 64 beats")
+  settle()
+
+  // With the frog caught, the next is the terraces, 41/64 of 26 seconds in.
+  expect reply_to_catch(tab) == "Not yet. Something hides in this ring, 17 seconds ahead."
+}
