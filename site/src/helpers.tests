@@ -1,5 +1,5 @@
 // What the page's tests have in common.
-import test_tabs { BrowserTab, css, open_tab, wait }
+import test_tabs { BrowserTab, css, open_blank_tab, open_tab, wait }
 import ./rules/ring { Ring }
 import ./sound/mix { Tone }
 import ./sound/speaker { Speaker }
@@ -26,6 +26,15 @@ pub fn heard_from(heard: [Heard], ring: Ring) -> List<Heard> {
 // Few frames make a long wait quick, and the music mustn't depend on them.
 pub fn open_page() -> BrowserTab {
   tab = open_tab("/")
+  tab.set_frame_rate(2)
+  tab
+}
+
+// Opens the page for someone who has already caught these motifs, such as `"frog", "moth"`.
+pub fn open_page_having_caught(motifs: Str) -> BrowserTab {
+  tab = open_blank_tab()
+  tab.store(:local, "hunt", "\{\"found\": [{motifs}]}")
+  tab.visit("/")
   tab.set_frame_rate(2)
   tab
 }

@@ -14,15 +14,23 @@ const boss_share = 2.0.sqrt() - 1.0
 pub fn draw_gong(pen: Pen, scene: Scene) {
   track = scene.camera.track
   rim = Circle { ..track, radius: track.radius * rim_share }
-  boss = Circle { ..track, radius: track.radius * boss_share }
   hum = scene.afterglow(0, 5.0)
   warmth = 0.7.pow(scene.rings_past(:gong))
   fill_glow(pen, rim, tint(:kempul, 30, 0.2 * warmth + 0.25 * hum), tint(:bonang, 14, 0.3 * warmth))
   stroke_circle(pen, rim, tint(:gong, 55, 0.75), 2.5)
   stroke_circle(pen, Circle { ..rim, radius: rim.radius + 7.0 }, tint(:gong, 50, 0.3), 1.0)
-  fill_dome(pen, boss, tint(:gong, 34), tint(:kempul, 9))
-  fill_dome(pen, Circle { ..boss, radius: boss.radius * 0.56 }, tint(:gong, 72), tint(:kempul, 18))
+  draw_boss(pen, Circle { ..track, radius: track.radius * boss_share })
   fill_glow(pen, track, tint(:gong, 75, 0.45 * hum * hum), tint(:gong, 60, 0.0))
+}
+
+// The boss is the knob that's struck. It stands on a collar with the lathe's marks in it.
+fn draw_boss(pen: Pen, collar: Circle) {
+  fill_dome(pen, collar, "#6b3d1c", "#1c0e10")
+  for share in [1.0, 0.93, 0.8, 0.76, 0.62] {
+    stroke_circle(pen, Circle { ..collar, radius: collar.radius * share }, tint(:gong, 62, 0.28), 1.0)
+  }
+
+  fill_dome(pen, Circle { ..collar, radius: collar.radius * 0.54 }, "#f9d98e", "#4d200c")
 }
 
 // A ring that's still to come shows as a hairline, to hint that there's more inside.

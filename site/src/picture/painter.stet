@@ -3,6 +3,7 @@ import browser
 import ../rules/ring { Ring }
 import ./beads { draw_beads }
 import ./circles { draw_gaps, draw_gong }
+import ./fireflies { draw_fireflies, draw_thread }
 import ./ink { Pen }
 import ./scene { Scene }
 
@@ -11,8 +12,10 @@ pub fn paint(canvas: HTMLCanvasElement, scene: Scene) {
   prepare(canvas, pen, scene)
   draw_gong(pen, scene)
   for ring in Ring.all { draw_gaps(pen, scene, ring) }
+  for motif in scene.hunt.found { draw_thread(pen, scene, motif) }
   draw_needle(pen, scene)
   for ring in reverse Ring.all { draw_beads(pen, scene, ring) }
+  for motif in scene.hunt.hidden() { draw_fireflies(pen, scene, motif) }
 }
 
 // Wipes the canvas, and gives it enough pixels to look sharp.

@@ -7,7 +7,7 @@ canvas {
   touch-action: none;
 
   /* The picture fades toward its top, where there are words over it. */
-  mask-image: linear-gradient(#0003 1rem, #000 9rem);
+  mask-image: linear-gradient(#0002 1rem, #000 6.5rem);
 }
 
 canvas:active { cursor: grabbing }

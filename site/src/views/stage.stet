@@ -1,6 +1,7 @@
 // The picture of the rings.
 import browser
 import ../hands
+import ../hunter
 import ../picture/camera { Camera }
 import ../picture/painter { paint }
 import ../picture/scene { Scene }
@@ -34,5 +35,5 @@ fn keep_painted(canvas: HTMLCanvasElement) {
 fn scene_for(width: F64, height: F64) -> Scene {
   depth = player.playhead.depth
   camera = Camera(width, height, depth, player.playhead.place())
-  Scene { camera, depth, is_sounding: player.is_sounding }
+  Scene { camera, depth, is_sounding: player.is_sounding, hunt: hunter.hunt }
 }
