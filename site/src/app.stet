@@ -2,7 +2,6 @@ import ./sound/speaker { Speaker }
 import ./sound/web_audio { WebAudio }
 import ./views/dial { Dial }
 import ./views/guide { Guide }
-import ./views/ladder { Ladder }
 import ./views/stage { Stage }
 import ./views/transport { Transport }
 
@@ -18,7 +17,6 @@ view Page() {
           <p>"Zoom in, and the music slows down and fills with finer patterns."</p>
         </header>
         <Dial/>
-        <Ladder/>
         <Guide/>
       </div>
       <Transport/>

@@ -14,7 +14,7 @@ test "the cycle takes as long as the dial says, and waits while it's paused" {
   tab = open_page()
   wait(1s)
   expect text_of(tab, ".dial span")
-    == "low keys over bamboo tubes | Beat 1 of 16 | 14 seconds a cycle"
+    == "low keys over bamboo tubes | Depth 3.0 | Beat 1 of 16 | 14 seconds a cycle"
   tab.click("Play")
   wait(3600ms)
   tab.click("Pause")

@@ -27,7 +27,12 @@ pub fn draw_gong(pen: Pen, scene: Scene) {
 fn draw_boss(pen: Pen, collar: Circle) {
   fill_dome(pen, collar, "#6b3d1c", "#1c0e10")
   for share in [1.0, 0.93, 0.8, 0.76, 0.62] {
-    stroke_circle(pen, Circle { ..collar, radius: collar.radius * share }, tint(:gong, 62, 0.28), 1.0)
+    stroke_circle(
+      pen,
+      Circle { ..collar, radius: collar.radius * share },
+      tint(:gong, 62, 0.28),
+      1.0,
+    )
   }
 
   fill_dome(pen, Circle { ..collar, radius: collar.radius * 0.54 }, "#f9d98e", "#4d200c")

@@ -1,4 +1,5 @@
-// Marks the motifs. Fireflies hover over one that's hidden, and one that's caught is strung on a thread.
+// Marks the motifs. Fireflies hover over one that's hidden, and one that's caught is strung on a
+// thread.
 import browser
 import math { pi, tau }
 import ../rules/motif { Motif }

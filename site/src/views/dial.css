@@ -12,7 +12,7 @@ p { display: grid; margin: 0; color: var(--faint); font-size: 0.8125rem; line-he
 .ring { color: var(--ivory); font: 500 1.25rem var(--font-heading) }
 .beat { color: var(--ivory); font-variant-numeric: tabular-nums }
 
-svg { width: 5.5rem }
+svg { width: 6rem }
 
 .track { fill: #0f0b14b0; stroke: #f0c67466; stroke-width: 1.5 }
 .gong { fill: var(--gold) }

@@ -1,6 +1,6 @@
 // The whole cycle in miniature, for when the picture only shows a little of it.
 import ../player
-import ../rules/depth { cycle_ms, nearest_ring }
+import ../rules/depth { cycle_ms, depth_text, nearest_ring }
 import ../rules/playhead { cycle_length }
 
 pub view Dial() {
@@ -13,6 +13,7 @@ pub view Dial() {
     <p>
       <strong class="ring">{@ring.title}</strong>
       <span class="instrument">{@ring.instrument}</span>
+      <span class="depth">"Depth {depth_text(player.playhead.goal)}"</span>
       <span class="beat">"Beat {@beat} of {@ring.beats}"</span>
       <span class="cycle">"{@seconds.to_fixed(0)} seconds a cycle"</span>
     </p>

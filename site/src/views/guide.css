@@ -1,6 +1,6 @@
 .guide {
   position: absolute;
-  inset: auto 13rem 1rem;
+  inset: auto 1rem 1rem;
   display: grid;
   justify-items: center;
   gap: 0.5rem;

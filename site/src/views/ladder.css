@@ -1,55 +1,24 @@
-nav {
-  position: absolute;
-  inset: auto auto 1rem 1rem;
-  display: grid;
-  gap: 2px;
-  padding: 0.4rem;
-  border: 1px solid var(--line);
-  border-radius: 1.4rem;
-  background: #130f19eb;
-}
-
-p {
-  display: flex;
-  justify-content: space-between;
-  margin: 0.35rem 0.7rem 0.2rem 0.5rem;
-  color: var(--faint);
-  font-size: 0.6875rem;
-  letter-spacing: 0.08em;
-  text-transform: uppercase;
-}
+/* Each ring has an eighth of the width, so that it stands over its own depth on the slider. */
+nav { display: grid; grid-template-columns: repeat(8, minmax(0, 1fr)) }
 
 button {
-  --tint: hsl(var(--hue) 78% 70%);
+  --tint: hsl(var(--hue) 78% 72%);
 
-  display: flex;
-  align-items: center;
-  gap: 0.6rem;
-  width: 10rem;
-  padding: 0.4rem 0.75rem 0.4rem 0.45rem;
-  border-radius: 2rem;
-  color: var(--faint);
-  transition: background 0.2s, color 0.2s;
-}
-
-button:hover { background: #ffffff14 }
-button[aria-current="true"] { background: hsl(var(--hue) 50% 22% / 0.9); box-shadow: inset 0 0 0 1px var(--tint) }
-
-.level {
   display: grid;
-  place-items: center;
-  width: 1.5rem;
-  height: 1.5rem;
-  border: 1px solid var(--tint);
-  border-radius: 50%;
-  color: var(--tint);
-  font-size: 0.75rem;
-  font-weight: 600;
-  transition: background 0.3s, color 0.3s;
+  justify-items: center;
+  margin: 0 1px;
+  padding: 0.25rem 0;
+  border-radius: 0.6rem;
+  color: #978c86;
+  line-height: 1.2;
+  transition: background 0.2s, color 0.3s;
 }
 
-.name { font-family: var(--font-heading); font-size: 1.0625rem }
-.beats { margin-left: auto; font-size: 0.75rem; font-variant-numeric: tabular-nums }
+button:hover { background: #ffffff12 }
+button[aria-current="true"] { background: hsl(var(--hue) 45% 19%); box-shadow: inset 0 0 0 1px var(--tint) }
 
-.sounding { color: var(--ivory) }
-.sounding .level { background: var(--tint); color: var(--night) }
+.name { font: 1rem var(--font-heading) }
+.beats { font-size: 0.75rem; font-variant-numeric: tabular-nums }
+
+.sounding { color: var(--faint) }
+.sounding .name { color: var(--tint) }

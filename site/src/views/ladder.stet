@@ -1,4 +1,4 @@
-// The list of rings, which shows how deep the listener is and takes her to any of them.
+// The row of rings, which shows how deep the listener is and takes her to any of them.
 import ../picture/ink { hue_of }
 import ../player
 import ../rules/depth { depth_of, nearest_ring, presence }
@@ -8,7 +8,6 @@ pub view Ladder() {
   live here = nearest_ring(player.playhead.depth)
 
   <nav aria-label="Rings">
-    <p aria-hidden="true"><span>"Ring"</span><span>"Beats"</span></p>
     for ring in Ring.all {
       <button
         class="plain"
@@ -18,9 +17,8 @@ pub view Ladder() {
         aria-current={ring == @here}
         on.click={player.zoom_to(depth_of(ring))}
       >
-        <span class="level">"{Int(ring) + 1}"</span>
         <span class="name">{ring.title}</span>
-        <span class="beats">"{ring.beats}"</span>
+        <span class="beats">"{ring.beats}" <span class="unit">" beats"</span></span>
       </button>
     }
   </nav>

@@ -2,7 +2,7 @@
   display: flex;
   align-items: center;
   gap: 0.75rem;
-  padding: 0.75rem 1.25rem;
+  padding: 0.6rem 1.25rem 0.5rem;
   border-top: 1px solid var(--line);
   background: var(--panel);
 }
@@ -13,9 +13,9 @@ button.icon { min-width: 2.75rem }
 .play { width: 7rem }
 
 .zoom { display: flex; flex: 1; align-items: center; gap: 0.25rem; min-width: 0 }
-.zoom input { flex: 1; min-width: 0 }
 
-.depth { width: 4.75rem; color: var(--faint); font-size: 0.875rem; font-variant-numeric: tabular-nums; white-space: nowrap }
+.scale { display: grid; flex: 1; gap: 0.125rem; min-width: 0 }
+.scale input { width: calc(87.5% + 1rem); margin: 0 auto }
 
 .catch { transition: background 0.4s, color 0.4s, box-shadow 0.4s }
 .catch.calling { background: var(--firefly); color: var(--night); box-shadow: 0 0 1.5rem #e8ff9a80 }

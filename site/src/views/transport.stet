@@ -3,27 +3,39 @@ import icons { Icon }
 import ../hunter
 import ../player
 import ../rules/depth { deepest, depth_text }
+import ./ladder { Ladder }
 
 pub view Transport() {
-  live goal = player.playhead.goal
-
   <div class="transport">
     <button class="primary play" on.click={player.toggle()}>
-      if player.is_playing {
-        <Icon name={icons.pause}/>"Pause"
-      } else {
-        <Icon name={icons.play}/>"Play"
-      }
+      <Icon name={if player.is_playing { icons.pause } else { icons.play }}/>
+      if player.is_playing { "Pause" } else { "Play" }
     </button>
-    <div class="zoom">
-      <button
-        class="ghost icon"
-        aria-label="Zoom out"
-        disabled={@goal == 0}
-        on.click={player.zoom_out()}
-      >
-        <Icon name={icons.zoom_out}/>
-      </button>
+    <Zoom/>
+    <button
+      class="catch"
+      class.calling={hunter.quarry(player.playhead) is not none}
+      on.click={hunter.try_catch(player.playhead)}
+    >
+      <Icon name={icons.sparkles}/>"Catch"
+    </button>
+  </div>
+}
+
+view Zoom() {
+  live goal = player.playhead.goal
+
+  <div class="zoom">
+    <button
+      class="ghost icon"
+      aria-label="Zoom out"
+      disabled={@goal == 0}
+      on.click={player.zoom_out()}
+    >
+      <Icon name={icons.zoom_out}/>
+    </button>
+    <div class="scale">
+      <Ladder/>
       <input
         type="range"
         aria-label="Depth"
@@ -34,22 +46,14 @@ pub view Transport() {
         value={@goal}
         on.input={player.zoom_to(value)}
       />
-      <button
-        class="ghost icon"
-        aria-label="Zoom in"
-        disabled={@goal == deepest}
-        on.click={player.zoom_in()}
-      >
-        <Icon name={icons.zoom_in}/>
-      </button>
-      <span class="depth">"Depth {depth_text(@goal)}"</span>
     </div>
     <button
-      class="catch"
-      class.calling={hunter.quarry(player.playhead) is not none}
-      on.click={hunter.try_catch(player.playhead)}
+      class="ghost icon"
+      aria-label="Zoom in"
+      disabled={@goal == deepest}
+      on.click={player.zoom_in()}
     >
-      <Icon name={icons.sparkles}/>"Catch"
+      <Icon name={icons.zoom_in}/>
     </button>
   </div>
 }
