@@ -16,11 +16,18 @@
 
 body { margin: 0; background: var(--night); color: var(--ivory) }
 
-.page { display: grid; height: 100dvh; background: var(--night); color: var(--ivory) }
+.page {
+  display: grid;
+  grid-template:
+    "scene panel" minmax(0, 1fr)
+    "transport transport" auto
+    / minmax(0, 1fr) 23rem;
+  height: 100dvh;
+  background: var(--night);
+  color: var(--ivory);
+}
 
-main { display: grid; grid-template: minmax(0, 1fr) auto / minmax(0, 1fr) }
-
-.scene { position: relative; overflow: hidden }
+.scene { grid-area: scene; position: relative; overflow: hidden }
 
 .scene > header { position: absolute; inset: 1.25rem auto auto 1.5rem; pointer-events: none }
 .scene > header p { max-width: 14rem; margin: 0.5rem 0 0; color: var(--faint); font-size: 0.875rem }

@@ -1,25 +1,27 @@
+import widgets/dialog
 import ./sound/speaker { Speaker }
 import ./sound/web_audio { WebAudio }
 import ./views/dial { Dial }
 import ./views/guide { Guide }
+import ./views/panel { Panel }
 import ./views/stage { Stage }
 import ./views/transport { Transport }
 
 with Speaker = WebAudio {}
 
 view Page() {
-  <div class="page dark">
-    <main>
-      <div class="scene">
-        <Stage/>
-        <header>
-          <h1>"Circles " <i>"within the"</i> " Gong"</h1>
-          <p>"Zoom in, and the music slows down and fills with finer patterns."</p>
-        </header>
-        <Dial/>
-        <Guide/>
-      </div>
-      <Transport/>
-    </main>
-  </div>
+  <main class="page dark">
+    <div class="scene">
+      <Stage/>
+      <header>
+        <h1>"Circles " <i>"within the"</i> " Gong"</h1>
+        <p>"Zoom in, and the music slows down and fills with finer patterns."</p>
+      </header>
+      <Dial/>
+      <Guide/>
+    </div>
+    <Transport/>
+    <Panel/>
+    <dialog.ConfirmDialog/>
+  </main>
 }

@@ -1,5 +1,5 @@
 import test_tabs { css, open_tab, wait }
-import ./helpers { Ear, degrees, open_page, settle, text_of }
+import ./helpers { Ear, degrees, from_middle, open_page, settle, text_of }
 
 with test_tabs, Speaker = Ear {}
 
@@ -7,14 +7,15 @@ test "the page opens on the gong" {
   tab = open_tab("/")
   wait(100ms)
   expect tab.texts(css("h1")) == ["Circles within the Gong"]
-  expect tab.color_at(css("canvas"), 640.0, 400.0).a == 255
+  (x, y) = from_middle(tab, 0.0, 0.0)
+  expect tab.color_at(css("canvas"), x, y).a == 255
 }
 
 test "the cycle takes as long as the dial says, and waits while it's paused" {
   tab = open_page()
   wait(1s)
   expect text_of(tab, ".dial span")
-    == "low keys over bamboo tubes | Depth 3.0 | Beat 1 of 16 | 14 seconds a cycle"
+    == "low, mellow keys | Depth 3.0 | Beat 1 of 16 | 14 seconds a cycle"
   tab.click("Play")
   wait(3600ms)
   tab.click("Pause")

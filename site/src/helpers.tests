@@ -23,6 +23,10 @@ pub fn heard_from(heard: [Heard], ring: Ring) -> List<Heard> {
   heard.filter(it => it.tone.part == :struck(ring))
 }
 
+pub fn flute_pitches(heard: [Heard]) -> List<F64> {
+  heard.filter(it => it.tone.part == :flute).map(it => it.tone.ratio.round_to(2))
+}
+
 // Few frames make a long wait quick, and the music mustn't depend on them.
 pub fn open_page() -> BrowserTab {
   tab = open_tab("/")

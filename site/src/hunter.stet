@@ -28,6 +28,11 @@ pub fn try_catch(playhead: Playhead) {
   })
 }
 
+pub fn start_over() {
+  @saved.set(Hunt())
+  @reply = none
+}
+
 action answer(text: Text) {
   restart if running
 

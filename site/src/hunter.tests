@@ -1,5 +1,5 @@
 import test_tabs { BrowserTab, css, wait }
-import ./helpers { Ear, open_page, settle, text_of }
+import ./helpers { Ear, flute_pitches, open_page, settle, text_of }
 import ./sound/speaker { Speaker }
 
 with test_tabs, Speaker = Ear {}
@@ -7,10 +7,6 @@ with test_tabs, Speaker = Ear {}
 fn reply_to_catch(tab: BrowserTab) -> Text {
   tab.click("Catch")
   text_of(tab, ".advice")
-}
-
-fn flute_pitches() -> List<F64> {
-  Speaker.heard.filter(it => it.tone.part == :flute).map(it => it.tone.ratio.round_to(2))
 }
 
 test "the hints lead to the first motif, which the flute sings and she catches once" {
@@ -24,9 +20,9 @@ test "the hints lead to the first motif, which the flute sings and she catches o
   expect reply_to_catch(tab) == "Not yet. Something hides in this ring, 6 seconds ahead."
   tab.click("Play")
   wait(5s)
-  expect flute_pitches().is_empty() and tab.count(css(".calling")) == 0
+  expect flute_pitches(Speaker.heard).is_empty() and tab.count(css(".calling")) == 0
   wait(5s)
-  expect flute_pitches() == [1.32, 1.51, 1.51, 1.74, 1.51, 1.74, 1.74, 2.0]
+  expect flute_pitches(Speaker.heard) == [1.32, 1.51, 1.51, 1.74, 1.51, 1.74, 1.74, 2.0]
   expect tab.count(css(".calling")) == 1 and tab.is_visible("A flute is singing. Catch it!")
   expect reply_to_catch(tab) == "Caught! The temple stairs. 6 to go."
   expect reply_to_catch(tab) == "The temple stairs is already yours."
@@ -42,6 +38,7 @@ test "a tap on the picture catches a motif too, and it's still caught after a re
   tab.click(css("canvas"))
   tab.reload()
   tab.set_frame_rate(2)
+  expect tab.is_visible("Motifs 1/7") and text_of(tab, ".caught strong") == "The frog"
   tab.click("Bonang, 64 beats")
   settle()
 

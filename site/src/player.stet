@@ -1,12 +1,16 @@
 // The player owns the playhead, moves it as time passes, and sounds what it reaches.
 import ./hunter
 import ./rules/depth { beat_seconds, depth_of, nearest_ring, one_ring }
-import ./rules/playhead { Playhead, notice_ms }
+import ./rules/motif { Motif }
+import ./rules/playhead { Playhead, notice_ms, tick_length }
 import ./rules/ring { Tick }
 import ./rules/score { score }
 import ./rules/stroke { strokes_at }
 import ./sound/mix { flute_tone, tone_for }
 import ./sound/speaker { Speaker }
+
+// A visit starts this far before its motif, which gives the zoom time to arrive.
+const run_up_ticks = 16
 
 // The piece opens with three rings, so there's a tune to hear and somewhere to go either way.
 pub var playhead = Playhead(depth_of(:slenthem))
@@ -14,6 +18,9 @@ pub var is_playing = false
 pub var has_played = false
 pub var has_zoomed = false
 pub var has_no_sound = false
+
+// The motif that's being previewed, and which of its notes.
+pub var previewed: (Motif, Int)? = none
 
 // While a hand is on the picture, the music waits for it.
 var is_held = false
@@ -32,6 +39,7 @@ pub fn toggle() {
 pub fn play() {
   wake_speaker()
   catch_up()
+  end_preview()
   @is_playing = true
   @has_played = true
 }
@@ -81,6 +89,32 @@ fn pluck(tick: Tick) {
   strike(tick, 0.0)
 }
 
+// Plays from just before a motif, at its own depth.
+pub fn visit(motif: Motif) {
+  zoom_to(depth_of(motif.ring))
+  turn_by((motif.start - run_up_ticks) * tick_length - @playhead.place())
+  play()
+}
+
+// The flute plays a motif alone, slowly enough to remember, while the piece waits.
+pub action preview(motif: Motif) {
+  restart if running
+
+  wake_speaker()
+  for i, tick in motif.ticks() {
+    @previewed = (motif, i)
+    Speaker.play([flute_tone(score.note_at(motif.ring, tick), 0.3, :slendro)], clock_ms(), 40.0)
+    await sleep(300ms)
+  }
+
+  @previewed = none
+}
+
+fn end_preview() {
+  preview.stop()
+  @previewed = none
+}
+
 fn wake_speaker() { @has_no_sound = not Speaker.wake() }
 
 // A hidden tab gets no frames, so it's this timer that keeps the music going.
@@ -99,7 +133,7 @@ pub fn catch_up() {
   elapsed = (now - @caught_up_ms).clamp(0, notice_ms)
   @caught_up_ms = now
   @playhead.glide(elapsed)
-  if @is_held or not @is_playing { return }
+  if @is_held or preview.running or not @is_playing { return }
   @playhead.advance(elapsed)
   for cue in @playhead.take_cues() { strike(cue.tick, cue.wait_ms) }
 }

@@ -32,12 +32,12 @@ pub table shape(motif: Motif) -> [Int; notes_per_motif] {
 }
 
 pub table riddle(motif: Motif) -> Str {
-  :stairs   => "It climbs to the third gong, on thick bronze keys."
-  :terraces => "It spills down through the kettles, and pools at the fourth gong."
-  :frog     => "It hops from kettle to kettle, and sits down on the second gong."
-  :swallow  => "It dives through the shimmer, soon after the fourth gong."
+  :stairs   => "It climbs the thick bronze keys, to the gong that's halfway round."
+  :terraces => "It spills through the kettles, and pools three quarters round."
+  :frog     => "It hops from kettle to kettle, and lands a quarter of the way round."
+  :swallow  => "It dives through the shimmer, in the cycle's last quarter."
   :heron    => "It lifts off the shimmering keys while the great gong still hums."
-  :gecko    => "It's tiny and bronze, and it calls the moment the third gong is struck."
+  :gecko    => "It's tiny and bronze, and it calls just after the halfway gong."
   :moth     => "It lives in the wood, and flutters just before the great gong."
 }
 

@@ -10,7 +10,7 @@ pub type Tick = Int where 0 <= it < ticks_per_cycle
 pub table Ring | title: Str | beats: Int | spacing: Int | instrument: Str {
   gong         | "Gong"     | 4          | 128          | "the deep gongs"
   kempul       | "Kempul"   | 8          | 64           | "small hanging gongs"
-  slenthem     | "Slenthem" | 16         | 32           | "low keys over bamboo tubes"
+  slenthem     | "Slenthem" | 16         | 32           | "low, mellow keys"
   saron        | "Saron"    | 32         | 16           | "thick bronze keys"
   bonang       | "Bonang"   | 64         | 8            | "rows of kettle gongs"
   gender       | "Gendèr"   | 128        | 4            | "thin, shimmering keys"

@@ -1,5 +1,6 @@
 .transport {
   display: flex;
+  grid-area: transport;
   align-items: center;
   gap: 0.75rem;
   padding: 0.6rem 1.25rem 0.5rem;

@@ -1,0 +1,13 @@
+aside {
+  display: grid;
+  grid-area: panel;
+  grid-template: auto minmax(0, 1fr) / minmax(0, 1fr);
+  padding-top: 0.75rem;
+  border-left: 1px solid var(--line);
+  background: var(--panel);
+}
+
+aside :global([role="tablist"]) { margin: 0 1.25rem }
+
+.sheet { margin: 0; padding: 1rem 1.25rem; overflow-y: auto }
+.sheet :global(.lede) { margin: 0 0 1rem; color: var(--faint); font-size: 0.875rem; outline: none }

@@ -1,0 +1,32 @@
+// The panel beside the picture.
+import widgets/tabs
+import ../hunter
+import ../rules/motif { Motif }
+import ./motifs { Motifs }
+
+type Tab = motifs
+
+pub view Panel() {
+  var selected = Tab.motifs
+
+  <aside>
+    <tabs.Tabs
+      id="panel"
+      aria-label="Panel"
+      items={Tab.all}
+      selected={@selected}
+      on.select={@selected = value}
+    >
+      view label(tab) {
+        match tab {
+          :motifs => "Motifs {hunter.hunt.found.size}/{Motif.all.size}"
+        }
+      }
+    </tabs.Tabs>
+    <tabs.Panel id="panel" class="sheet">
+      match @selected {
+        :motifs => <Motifs/>
+      }
+    </tabs.Panel>
+  </aside>
+}
