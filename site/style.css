@@ -34,3 +34,5 @@ body { margin: 0; background: var(--night); color: var(--ivory) }
 
 h1 { margin: 0; font-size: 1.75rem; font-weight: 500; line-height: 1; color: var(--gold) }
 h1 i { font-weight: 400; color: var(--ivory) }
+
+.toasts { --toasts-inset: auto 1rem 6.5rem auto }

@@ -1,4 +1,5 @@
 import widgets/dialog
+import widgets/toasts
 import ./sound/speaker { Speaker }
 import ./sound/web_audio { WebAudio }
 import ./views/dial { Dial }
@@ -22,6 +23,7 @@ view Page() {
     </div>
     <Transport/>
     <Panel/>
+    <toasts.ToastList/>
     <dialog.ConfirmDialog/>
   </main>
 }

@@ -1,10 +1,12 @@
 // The panel beside the picture.
 import widgets/tabs
 import ../hunter
+import ../favorites
 import ../rules/motif { Motif }
+import ./bookmark_list { BookmarkList }
 import ./motifs { Motifs }
 
-type Tab = motifs
+type Tab = motifs | bookmarks
 
 pub view Panel() {
   var selected = Tab.motifs
@@ -20,12 +22,14 @@ pub view Panel() {
       view label(tab) {
         match tab {
           :motifs => "Motifs {hunter.hunt.found.size}/{Motif.all.size}"
+          :bookmarks => "Bookmarks {favorites.bookmarks.all.size}"
         }
       }
     </tabs.Tabs>
     <tabs.Panel id="panel" class="sheet">
       match @selected {
         :motifs => <Motifs/>
+        :bookmarks => <BookmarkList/>
       }
     </tabs.Panel>
   </aside>

@@ -18,5 +18,19 @@ button.icon { min-width: 2.75rem }
 .scale { display: grid; flex: 1; gap: 0.125rem; min-width: 0 }
 .scale input { width: calc(87.5% + 1rem); margin: 0 auto }
 
+.flags { position: relative; width: 87.5%; margin: 0 auto; pointer-events: none }
+
+.flags span {
+  position: absolute;
+  top: -0.4rem;
+  width: 0.5rem;
+  height: 0.7rem;
+  translate: -50%;
+  background: var(--ivory);
+  clip-path: polygon(0 0, 100% 0, 100% 100%, 50% 70%, 0 100%);
+}
+
+.bookmark[aria-pressed="true"] :global(svg) { fill: currentColor }
+
 .catch { transition: background 0.4s, color 0.4s, box-shadow 0.4s }
 .catch.calling { background: var(--firefly); color: var(--night); box-shadow: 0 0 1.5rem #e8ff9a80 }

@@ -1,5 +1,6 @@
 // The bar of controls under the picture.
 import icons { Icon }
+import ../favorites
 import ../hunter
 import ../player
 import ../rules/depth { deepest, depth_text }
@@ -12,6 +13,13 @@ pub view Transport() {
       if player.is_playing { "Pause" } else { "Play" }
     </button>
     <Zoom/>
+    <button
+      class="bookmark"
+      aria-pressed={favorites.bookmarks.near(player.playhead.goal) is not none}
+      on.click={favorites.toggle(player.playhead.goal)}
+    >
+      <Icon name={icons.bookmark}/>"Bookmark"
+    </button>
     <button
       class="catch"
       class.calling={hunter.quarry(player.playhead) is not none}
@@ -46,6 +54,11 @@ view Zoom() {
         value={@goal}
         on.input={player.zoom_to(value)}
       />
+      <div class="flags">
+        for mark in favorites.bookmarks.all {
+          <span style.left="{(100.0 * F64(mark.depth) / F64(deepest)).round_to(1)}%"></span>
+        }
+      </div>
     </div>
     <button
       class="ghost icon"
