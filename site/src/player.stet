@@ -6,6 +6,7 @@ import ./rules/playhead { Playhead, notice_ms, tick_length }
 import ./rules/ring { Tick }
 import ./rules/score { score }
 import ./rules/stroke { strokes_at }
+import ./settings
 import ./sound/mix { flute_tone, tone_for }
 import ./sound/speaker { Speaker }
 
@@ -103,7 +104,11 @@ pub action preview(motif: Motif) {
   wake_speaker()
   for i, tick in motif.ticks() {
     @previewed = (motif, i)
-    Speaker.play([flute_tone(score.note_at(motif.ring, tick), 0.3, :slendro)], clock_ms(), 40.0)
+    Speaker.play(
+      [flute_tone(score.note_at(motif.ring, tick), 0.3, settings.tuning)],
+      clock_ms(),
+      40.0,
+    )
     await sleep(300ms)
   }
 
@@ -140,10 +145,10 @@ pub fn catch_up() {
 
 fn strike(tick: Tick, wait_ms: F64) {
   depth = @playhead.depth
-  var tones = strokes_at(score, tick, depth).map(stroke => tone_for(stroke, depth, :slendro))
+  var tones = strokes_at(score, tick, depth).map(stroke => tone_for(stroke, depth, settings.tuning))
   if hunter.hunt.sung_at(tick, depth) is some(motif) {
     tones.push(
-      flute_tone(score.note_at(motif.ring, tick), beat_seconds(motif.ring, depth), :slendro)
+      flute_tone(score.note_at(motif.ring, tick), beat_seconds(motif.ring, depth), settings.tuning)
     )
   }
 

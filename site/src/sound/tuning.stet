@@ -1,10 +1,13 @@
 // Java has two tunings, and no two gamelans agree on either. These are typical of each.
+import json { Json }
 import ../rules/piece { Note }
 
 pub table Tuning | title: Str | mood: Str {
   slendro        | "Sléndro"  | "Five nearly even steps, open and bright."
   pelog          | "Pélog"    | "Small steps and wide ones, shadowy and still."
 }
+
+pub Tuning is Json
 
 // How far each tone is above the great gong's, in hundredths of a piano's semitone.
 table cents_of(tuning: Tuning) -> [F64; 5] {

@@ -11,6 +11,9 @@ data Hall { context: AudioContext, struck: List<Instrument>, flute: Instrument, 
 
 var hall: Hall? = none
 
+// This is kept apart from the hall, since the volume is set before there is one.
+var master_gain = 1.0
+
 // How many seconds the audio clock is ahead of the player's.
 var clock_lead = 0.0
 
@@ -51,8 +54,9 @@ fn strike_all(tones: [Tone], now_ms: Int, wait_ms: F64) {
 }
 
 fn fade_to(volume: F64) {
+  @master_gain = volume * volume
   room = @hall else return
-  room.volume.gain.set_target_at_time(volume * volume, room.context.current_time, 0.02)
+  room.volume.gain.set_target_at_time(@master_gain, room.context.current_time, 0.02)
 }
 
 // If the browser refuses, the next press of Play asks again.
@@ -72,7 +76,7 @@ fn build_hall(context: AudioContext) -> Hall {
   ]))
 
   limiter = DynamicsCompressorNode(context, threshold: -9, knee: 6, ratio: 12, attack: 0.002)
-  volume = GainNode(context)
+  volume = GainNode(context, gain: @master_gain)
   floor.connect(limiter)
   floor.connect(echo).connect(GainNode(context, gain: 0.5)).connect(limiter)
   limiter.connect(volume).connect(context.destination)

@@ -1,7 +1,7 @@
 aside {
   display: grid;
   grid-area: panel;
-  grid-template: auto minmax(0, 1fr) / minmax(0, 1fr);
+  grid-template: auto minmax(0, 1fr) auto / minmax(0, 1fr);
   padding-top: 0.75rem;
   border-left: 1px solid var(--line);
   background: var(--panel);

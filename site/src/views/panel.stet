@@ -5,6 +5,7 @@ import ../favorites
 import ../rules/motif { Motif }
 import ./bookmark_list { BookmarkList }
 import ./motifs { Motifs }
+import ./sound_settings { SoundSettings }
 
 type Tab = motifs | bookmarks
 
@@ -32,5 +33,6 @@ pub view Panel() {
         :bookmarks => <BookmarkList/>
       }
     </tabs.Panel>
+    <SoundSettings/>
   </aside>
 }
