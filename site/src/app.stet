@@ -1,5 +1,6 @@
 import widgets/dialog
 import widgets/toasts
+import ./keyboard
 import ./sound/speaker { Speaker }
 import ./sound/web_audio { WebAudio }
 import ./views/dial { Dial }
@@ -11,7 +12,7 @@ import ./views/transport { Transport }
 with Speaker = WebAudio {}
 
 view Page() {
-  <main class="page dark">
+  <main class="page dark" on.keydown={keyboard.press(event)}>
     <div class="scene">
       <Stage/>
       <header>

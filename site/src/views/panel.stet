@@ -3,11 +3,12 @@ import widgets/tabs
 import ../hunter
 import ../favorites
 import ../rules/motif { Motif }
+import ./about { About }
 import ./bookmark_list { BookmarkList }
 import ./motifs { Motifs }
 import ./sound_settings { SoundSettings }
 
-type Tab = motifs | bookmarks
+type Tab = motifs | bookmarks | about
 
 pub view Panel() {
   var selected = Tab.motifs
@@ -24,6 +25,7 @@ pub view Panel() {
         match tab {
           :motifs => "Motifs {hunter.hunt.found.size}/{Motif.all.size}"
           :bookmarks => "Bookmarks {favorites.bookmarks.all.size}"
+          :about => "About"
         }
       }
     </tabs.Tabs>
@@ -31,6 +33,7 @@ pub view Panel() {
       match @selected {
         :motifs => <Motifs/>
         :bookmarks => <BookmarkList/>
+        :about => <About/>
       }
     </tabs.Panel>
     <SoundSettings/>

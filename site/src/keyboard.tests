@@ -1,0 +1,48 @@
+import test_tabs { wait }
+import ./helpers { Ear, degrees, open_page, settle, text_of }
+import ./sound/speaker { Speaker }
+
+with test_tabs, Speaker = Ear {}
+
+test "all seven motifs can be caught by keys alone, a step at a time" {
+  set_time_limit(2m)
+  tab = open_page()
+
+  // Each step is 16 ticks, and each row goes on from the last one's place.
+  for (ring, steps) in [("6", 3), ("5", 2), ("4", 4), ("7", 8), ("5", 4), ("6", 6), ("8", 5)] {
+    tab.press(ring)
+    wait(1s)
+    for _ in 0..steps { tab.press("right") }
+    tab.press("c")
+  }
+
+  expect text_of(tab, ".advice") == "Caught! The moth. That's every one."
+  expect tab.is_visible("Motifs 7/7") and degrees(tab) == 0.0
+}
+
+test "the listed keys zoom, turn back, bookmark and play" {
+  tab = open_page()
+  for key in ["+", "=", "-", "left", "left", "b"] { tab.press(key) }
+  settle()
+  expect text_of(tab, ".depth, .beat") == "Depth 4.0 | Beat 31 of 32"
+  expect tab.is_visible("Bookmarks 1")
+  tab.key_down(each("p", "space"))
+  expect tab.is_visible("Pause")
+}
+
+test "holding a key doesn't switch the music on and off" {
+  tab = open_page()
+  tab.key_down("p")
+  tab.key_repeat("p")
+  expect tab.is_visible("Pause")
+}
+
+test "a control that has the focus keeps its own keys" {
+  tab = open_page()
+  tab.press_in("Bookmark", "space")
+  tab.press_in("Motifs 0/7", "right")
+  tab.type("Name for depth 3.0", "b 8 p-c")
+  tab.press_in("Depth", "right")
+  expect tab.value("Name for depth 3.0") == "b 8 p-c" and tab.is_visible("Play")
+  expect text_of(tab, ".depth") == "Depth 3.1" and degrees(tab) == 0.0
+}
