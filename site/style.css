@@ -35,4 +35,31 @@ body { margin: 0; background: var(--night); color: var(--ivory) }
 h1 { margin: 0; font-size: 1.75rem; font-weight: 500; line-height: 1; color: var(--gold) }
 h1 i { font-weight: 400; color: var(--ivory) }
 
-.toasts { --toasts-inset: auto 1rem 6.5rem auto }
+.toasts { --toasts-inset: auto 1rem 10rem auto }
+
+/* In a small window, the picture and its controls fill most of the screen, and the panel goes below. */
+@media (width < 62rem) or (height < 32rem) {
+  .page {
+    grid-template:
+      "scene" max(15rem, min(100svh - 9rem, 105vw))
+      "transport" auto
+      "panel" 1fr
+      / minmax(0, 1fr);
+    height: auto;
+    min-height: 100dvh;
+  }
+}
+
+@media (width < 40rem) {
+  .page { grid-template-rows: max(20rem, 100svh - 15rem) auto 1fr }
+  .scene > header { inset: 0.875rem auto auto 1rem; width: 7.5rem }
+  .scene > header p { display: none }
+  h1 { font-size: 1.3rem }
+  .toasts { --toasts-inset: auto 1rem 1rem auto }
+}
+
+@media (height < 32rem) {
+  .page { grid-template-rows: max(12rem, 100svh - 5.5rem) auto 1fr }
+  .scene > header p { display: none }
+  h1 { font-size: 1.3rem }
+}

@@ -92,3 +92,22 @@ test "the guide gives a newcomer one step at a time" {
   expect text_of(tab, ".advice")
     == "Fireflies gather where a motif hides. Zoom until a flute sings."
 }
+
+test "on a phone or a tablet, nothing spills sideways and the controls are on the first screen" {
+  (width, height) = each((320, 568), (390, 844), (844, 390), (820, 1180))
+  tab = open_page()
+  tab.resize(width, height)
+  expect not tab.overflows_horizontally(css("html"))
+    and not tab.overflows_horizontally(css("nav button"))
+  for control in ["Play", "Depth", "Bookmark", "Catch"] {
+    box = tab.bounding_box(control)
+    expect box.y + box.height <= F64(height)
+  }
+
+  expect not tab.bounding_box(css("h1")).overlaps(tab.bounding_box(css(".dial")))
+}
+
+test "random clicks and keys never break the page" {
+  set_time_limit(3m)
+  open_page().run_random_steps(60)
+}

@@ -17,3 +17,11 @@ svg { width: 6rem }
 .track { fill: #0f0b14b0; stroke: #f0c67466; stroke-width: 1.5 }
 .gong { fill: var(--gold) }
 .hand { fill: var(--ivory) }
+
+@media (width < 40rem) or (height < 32rem) {
+  .dial { inset: 0.625rem 0.75rem auto auto; gap: 0.5rem }
+  .instrument { display: none }
+  .ring { font-size: 1rem }
+  p { font-size: 0.75rem }
+  svg { width: 3.5rem }
+}

@@ -20,3 +20,7 @@ p {
 }
 
 @keyframes appear { from { opacity: 0; translate: 0 0.4rem } }
+
+@media (width < 40rem) {
+  p { font-size: 0.9375rem }
+}

@@ -22,3 +22,16 @@ button[aria-current="true"] { background: hsl(var(--hue) 45% 19%); box-shadow: i
 
 .sounding { color: var(--faint) }
 .sounding .name { color: var(--tint) }
+
+@media (width < 62rem) {
+  .name { font-size: 0.8125rem }
+  .unit { display: none }
+}
+
+/* There's no room for the names, so the dial names the present ring. */
+@media (width < 50rem) {
+  button { padding: 0.55rem 0 }
+  .name { display: none }
+  .beats { font: 1.0625rem var(--font-heading) }
+  .sounding .beats { color: var(--tint) }
+}

@@ -11,3 +11,7 @@ aside :global([role="tablist"]) { margin: 0 1.25rem }
 
 .sheet { margin: 0; padding: 1rem 1.25rem; overflow-y: auto }
 .sheet :global(.lede) { margin: 0 0 1rem; color: var(--faint); font-size: 0.875rem; outline: none }
+
+@media (width < 62rem) or (height < 32rem) {
+  aside { border-top: 1px solid var(--line); border-left: none }
+}

@@ -22,11 +22,11 @@ button.icon { min-width: 2.75rem }
 
 .flags span {
   position: absolute;
-  top: -0.4rem;
+  top: -1.1rem;
   width: 0.5rem;
   height: 0.7rem;
   translate: -50%;
-  background: var(--ivory);
+  background: #fff;
   clip-path: polygon(0 0, 100% 0, 100% 100%, 50% 70%, 0 100%);
 }
 
@@ -34,3 +34,13 @@ button.icon { min-width: 2.75rem }
 
 .catch { transition: background 0.4s, color 0.4s, box-shadow 0.4s }
 .catch.calling { background: var(--firefly); color: var(--night); box-shadow: 0 0 1.5rem #e8ff9a80 }
+
+@media (width < 62rem) {
+  .zoom > button { display: none }
+}
+
+@media (width < 40rem) {
+  .transport { flex-wrap: wrap; gap: 0.5rem; padding: 0.5rem 0.5rem 0.75rem }
+  .transport > button { flex: 1 }
+  .zoom { order: -1; flex-basis: 100% }
+}
