@@ -69,3 +69,12 @@ test "a pinch keeps the place, though one finger slips before it and one after" 
   expect text_of(tab, ".depth") == "Depth 4.0" and degrees(tab) == 0.0
   expect tab.is_visible("Play")
 }
+
+test "after the wheel stops a hair short of a ring, the zoom button still goes a whole ring" {
+  tab = open_page()
+  (wheel, button, depth) = each((3.0, "Zoom in", "4.0"), (-3.0, "Zoom out", "2.0"))
+  tab.scroll_by(css("canvas"), 0.0, wheel)
+  expect text_of(tab, ".depth") == "Depth 3.0"
+  tab.click(button)
+  expect text_of(tab, ".depth") == "Depth {depth}"
+}

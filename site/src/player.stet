@@ -1,6 +1,6 @@
 // The player owns the playhead, moves it as time passes, and sounds what it reaches.
 import ./hunter
-import ./rules/depth { beat_seconds, depth_of, nearest_ring, one_ring }
+import ./rules/depth { beat_seconds, depth_of, nearest_ring, nearest_tenth, one_ring }
 import ./rules/motif { Motif }
 import ./rules/playhead { Playhead, notice_ms, tick_length }
 import ./rules/ring { Tick }
@@ -56,10 +56,10 @@ pub fn zoom_to(depth: Int) {
   @has_zoomed = true
 }
 
-// These go to the next whole ring, counting from the goal, so that quick presses add up.
-pub fn zoom_in() { zoom_to((@playhead.goal + 1).round_up(one_ring)) }
+// These go to the next whole ring, counting from the goal as it's shown, so that quick presses add up and none seems to do nothing.
+pub fn zoom_in() { zoom_to((nearest_tenth(@playhead.goal) + 1).round_up(one_ring)) }
 
-pub fn zoom_out() { zoom_to((@playhead.goal - 1).round_down(one_ring)) }
+pub fn zoom_out() { zoom_to((nearest_tenth(@playhead.goal) - 1).round_down(one_ring)) }
 
 pub fn hold() {
   wake_speaker()
@@ -104,11 +104,8 @@ pub action preview(motif: Motif) {
   wake_speaker()
   for i, tick in motif.ticks() {
     @previewed = (motif, i)
-    Speaker.play(
-      [flute_tone(score.note_at(motif.ring, tick), 0.3, settings.tuning)],
-      clock_ms(),
-      40.0,
-    )
+    tone = flute_tone(score.note_at(motif.ring, tick), 0.3, settings.tuning)
+    Speaker.play([tone], clock_ms(), 40.0)
     await sleep(300ms)
   }
 
@@ -147,9 +144,8 @@ fn strike(tick: Tick, wait_ms: F64) {
   depth = @playhead.depth
   var tones = strokes_at(score, tick, depth).map(stroke => tone_for(stroke, depth, settings.tuning))
   if hunter.hunt.sung_at(tick, depth) is some(motif) {
-    tones.push(
-      flute_tone(score.note_at(motif.ring, tick), beat_seconds(motif.ring, depth), settings.tuning)
-    )
+    note = score.note_at(motif.ring, tick)
+    tones.push(flute_tone(note, beat_seconds(motif.ring, depth), settings.tuning))
   }
 
   if not tones.is_empty() { Speaker.play(tones, @caught_up_ms, wait_ms) }
