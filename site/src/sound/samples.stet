@@ -37,7 +37,7 @@ fn add_partial(edit wave: [F64], partial: Partial, hertz: F64, rate: F64) {
 // sets in as it's held.
 pub fn breath_of_flute(rate: F64) -> List<F32> {
   var noise = random.new(0), wave = List<F32>(), phase = 0.0, air = 0.0
-  for i in 0..(5.0 * rate).to_int_clamped() {
+  for i in 0..(7.0 * rate).to_int_clamped() {
     time = F64(i) / rate
     scoop = 0.025 * max(1.0 - time / 0.08, 0.0)
     vibrato = 0.008 * min(time / 0.6, 1.0) * (tau * 4.4 * time).sin()

@@ -1,4 +1,9 @@
+import ../rules/depth { beat_seconds, deepest }
+import ../rules/motif { Motif }
 import ../rules/ring { Ring }
+import ../rules/score { score }
+import ./mix { flute_tone }
+import ./tuning { Tuning }
 import ./voices { voice_of }
 
 const rate = 16_000.0
@@ -46,6 +51,17 @@ test "the flute is in tune with the bronze, and holds its note" {
   expect wave.first() == 0.0 and 0.5 < peak(wave[wave.size - 1_000..]) and peak(wave) <= 1.0
   for off_pitch in [460.0, 607.0] {
     expect strength(wave, 528.0) > 5.0 * strength(wave, off_pitch)
+  }
+}
+
+// A higher note plays the same breath faster. Once it's damped, it takes most of its length to
+// fade.
+test "the flute has breath enough for every note of every motif, at the slowest tempo" {
+  seconds = F64(breath_of_flute(100.0).size) / 100.0
+  (motif, tuning) = (each(Motif.all), each(Tuning.all))
+  for tick in motif.ticks() {
+    tone = flute_tone(score.note_at(motif.ring, tick), beat_seconds(motif.ring, deepest), tuning)
+    expect seconds / tone.ratio > 1.75 * tone.seconds
   }
 }
 
