@@ -90,7 +90,7 @@ test "the guide gives a newcomer one step at a time" {
   expect text_of(tab, ".advice") == "Scroll or pinch to zoom in. Drag to turn the ring."
   tab.click("Zoom in")
   expect text_of(tab, ".advice")
-    == "Fireflies gather where a motif hides. Zoom until a flute sings."
+    == "Fireflies mark a hidden motif. Zoom in, and listen for a flute."
 }
 
 test "on a phone or a tablet, nothing spills sideways and the controls are on the first screen" {

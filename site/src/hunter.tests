@@ -24,6 +24,8 @@ test "the hints lead to the first motif, which the flute sings and she catches o
   wait(5s)
   expect flute_pitches(Speaker.heard) == [1.32, 1.51, 1.51, 1.74, 1.51, 1.74, 1.74, 2.0]
   expect tab.count(css(".calling")) == 1 and tab.is_visible("A flute is singing. Catch it!")
+  tab.click("Pause")
+  expect text_of(tab, ".advice") == "Something is here. Catch it!"
   expect reply_to_catch(tab) == "Caught! The temple stairs. 6 to go."
   expect reply_to_catch(tab) == "The temple stairs is already yours."
   expect tab.count(css(".calling")) == 0

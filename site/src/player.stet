@@ -56,10 +56,15 @@ pub fn zoom_to(depth: Int) {
   @has_zoomed = true
 }
 
-// These go to the next whole ring, counting from the goal as it's shown, so that quick presses add up and none seems to do nothing.
-pub fn zoom_in() { zoom_to((nearest_tenth(@playhead.goal) + 1).round_up(one_ring)) }
+// These go to the next whole ring, counting from the goal as it's shown, so that quick presses add
+// up and none seems to do nothing.
+pub fn zoom_in() {
+  zoom_to((nearest_tenth(@playhead.goal) + 1).round_up(one_ring))
+}
 
-pub fn zoom_out() { zoom_to((nearest_tenth(@playhead.goal) - 1).round_down(one_ring)) }
+pub fn zoom_out() {
+  zoom_to((nearest_tenth(@playhead.goal) - 1).round_down(one_ring))
+}
 
 pub fn hold() {
   wake_speaker()

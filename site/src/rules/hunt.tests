@@ -37,3 +37,8 @@ test "a caught motif is sung in deeper rings, but not in shallower ones" {
   expect hunt.sung_at(72, deepest) == :frog and hunt.sung_at(80, 3_000) is none
   expect hunt.sung_at(73, deepest) is none
 }
+
+test "with all of them caught, the flute sings all 56 notes in one cycle of the deepest ring" {
+  hunt = Hunt { found: Motif.all }
+  expect List.filled_by(512, tick => hunt.sung_at(tick, deepest)).count(it => it is not none) == 56
+}

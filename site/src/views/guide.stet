@@ -5,12 +5,19 @@ import ../player
 live advice = next_advice()
 
 fn next_advice() -> Text? {
-  if hunter.quarry(player.playhead) is not none { return "A flute is singing. Catch it!" }
+  if hunter.quarry(player.playhead) is not none {
+    return if player.is_playing {
+      "A flute is singing. Catch it!"
+    } else {
+      "Something is here. Catch it!"
+    }
+  }
+
   if hunter.reply is some(reply) { return reply }
   if not player.has_played { return "Press Play, with your sound on." }
   if not hunter.hunt.found.is_empty() { return none }
   if not player.has_zoomed { return "Scroll or pinch to zoom in. Drag to turn the ring." }
-  "Fireflies gather where a motif hides. Zoom until a flute sings."
+  "Fireflies mark a hidden motif. Zoom in, and listen for a flute."
 }
 
 pub view Guide() {
