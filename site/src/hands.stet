@@ -9,6 +9,9 @@ import ./rules/depth { one_ring }
 // The picture grows by about this much from one ring to the next, so it keeps up with a pinch.
 const growth_per_ring = 1.7
 
+// This is in pixels. It's four clicks of a mouse's wheel, or one easy swipe on a trackpad.
+const scroll_per_ring = 400.0
+
 // A drag remembers how far it has turned the cycle. A pinch lasts until every finger has lifted.
 type Gesture = resting | dragging(turned: Int) | pinching
 
@@ -29,7 +32,7 @@ pub fn press(event: PointerEvent) {
 pub fn move(event: PointerEvent) {
   motion = @pointers.move(event) else return
   match @gesture {
-    :pinching => zoom_by(motion.scale)
+    :pinching => zoom_by(rings_for_pinch(motion))
     :dragging(turned) => @gesture = :dragging(turned + drag(motion, event))
     :resting => {
       player.hold()
@@ -59,8 +62,15 @@ pub fn cancel(event: PointerEvent) {
 
 pub fn wheel(event: PointerEvent) {
   event.prevent_default()
-  zoom_by(gestures.wheel(event, always_zooms: true).scale)
+  zoom_by(rings_for_wheel(event))
 }
+
+// A pinch on a trackpad arrives as a wheel with Ctrl held.
+fn rings_for_wheel(event: PointerEvent) -> F64 {
+  if event.ctrl { rings_for_pinch(gestures.wheel(event)) } else { -event.dy / scroll_per_ring }
+}
+
+fn rings_for_pinch(motion: Motion) -> F64 { motion.scale.ln() / growth_per_ring.ln() }
 
 // A button that's let go in another window may never be reported.
 task rest_on_blur {
@@ -85,8 +95,7 @@ fn drag(motion: Motion, event: PointerEvent) -> Int {
   distance
 }
 
-fn zoom_by(scale: F64) {
-  rings = scale.ln() / growth_per_ring.ln()
+fn zoom_by(rings: F64) {
   change = (rings * F64(one_ring)).round().to_int_clamped(-one_ring, one_ring)
   player.zoom_to(player.playhead.goal + change)
 }

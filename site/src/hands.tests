@@ -21,6 +21,8 @@ fn slide(tab: BrowserTab, finger: Int, across: F64, down: F64) {
 
 test "the wheel zooms in and out, and leaves the place alone" {
   tab = open_page()
+  for _ in 0..10 { tab.scroll_by(css("canvas"), 0.0, -40.0) }
+  expect text_of(tab, ".depth") == "Depth 4.0"
   for _ in 0..20 { tab.scroll_by(css("canvas"), 0.0, -300.0) }
   settle()
   expect text_of(tab, ".depth") == "Depth 8.0" and degrees(tab) == 0.0
@@ -77,4 +79,9 @@ test "after the wheel stops a hair short of a ring, the zoom button still goes a
   expect text_of(tab, ".depth") == "Depth 3.0"
   tab.click(button)
   expect text_of(tab, ".depth") == "Depth {depth}"
+}
+
+// A page test's wheel leaves out any key that's held, so this makes its own event.
+test "a pinch on a trackpad zooms as far as the same pinch on a screen" {
+  expect rings_for_wheel(PointerEvent { dy: -26.5, ctrl: true }).is_near(0.5, 0.01)
 }
