@@ -65,6 +65,5 @@ pub proof fn agrees_with_innermost(piece: Piece, ring: Ring, tick: Tick) {
   if ring != :gambang and ring.has_beat_at(tick) {
     child = Ring.all[Int(ring) + 1]
     agrees_with_innermost(piece, child, tick)
-    prove child.beat_at(tick) == 2 * ring.beat_at(tick)
   }
 }
