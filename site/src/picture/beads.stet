@@ -4,24 +4,38 @@ import ../rules/piece { Note }
 import ../rules/ring { Ring }
 import ../rules/scale { number_of, octave_of }
 import ../rules/score { score }
-import ./camera { Circle, Point }
+import ./camera { Circle, Point, mix }
 import ./ink { Pen, fill_circle, fill_dome, fill_glow, stroke_circle, tint }
 import ./scene { Scene }
 
 const number_color = "#190d0a"
 
+// A ripple spreads to this many times its bead's size.
+const widest_ripple = 6.0
+
+data Bead { tick: Int, note: Note, circle: Circle }
+
 pub fn draw_beads(pen: Pen, scene: Scene, ring: Ring) {
-  if scene.presence(ring) == 0.0 { return }
+  for bead in beads_in_view(scene, ring) {
+    draw_ripple(pen, bead.circle, ring, scene.afterglow(bead.tick, 2.6 - 0.27 * F64(Int(ring))))
+    fill_dome(pen, bead.circle, tint(ring, 86), tint(ring, 56))
+    if bead.circle.radius > 6.0 { draw_number(pen, bead.circle, bead.note) }
+  }
+}
+
+// An even beat is left to the ring's parent. A bead counts as in view if its ripple could be.
+fn beads_in_view(scene: Scene, ring: Ring) -> List<Bead> {
+  if scene.presence(ring) == 0.0 { return [] }
+  var beads = List<Bead>()
   for beat, note in score.melody(ring) {
-    // An even beat is the parent's, which draws it.
     if ring != :gong and beat % 2 == 0 { continue }
     tick = beat * ring.spacing
-    bead = Circle { center: scene.camera.point_of(tick), radius: bead_radius(scene, ring, tick) }
-    if not scene.camera.can_see(Circle { ..bead, radius: bead.radius * 6.0 }) { continue }
-    draw_ripple(pen, bead, ring, scene.afterglow(tick, 2.6 - 0.27 * F64(Int(ring))))
-    fill_dome(pen, bead, tint(ring, 86), tint(ring, 56))
-    if bead.radius > 6.0 { draw_number(pen, bead, note) }
+    circle = Circle { center: scene.camera.point_of(tick), radius: bead_radius(scene, ring, tick) }
+    ripple = Circle { ..circle, radius: circle.radius * widest_ripple }
+    if scene.camera.can_see(ripple) { beads.push(Bead { tick, note, circle }) }
   }
+
+  beads
 }
 
 // A bead grows from nothing as its ring comes in, and a little more with each ring that follows.
@@ -36,7 +50,7 @@ fn draw_ripple(pen: Pen, bead: Circle, ring: Ring, afterglow: F64) {
   fading = afterglow * afterglow
   halo = Circle { ..bead, radius: bead.radius * 4.0 }
   fill_glow(pen, halo, tint(ring, 78, fading), tint(ring, 60, 0.0))
-  ripple = Circle { ..bead, radius: bead.radius * (6.0 - 5.0 * fading) }
+  ripple = Circle { ..bead, radius: bead.radius * mix(widest_ripple, 1.0, fading) }
   stroke_circle(pen, ripple, tint(ring, 80, 0.8 * fading), 1.5)
 }
 

@@ -28,6 +28,14 @@ test "each ring's beads lie halfway between its parent's, and there are none for
     == ["gong", "-", "slenthem", "kempul", "slenthem", "gong"]
 }
 
+test "the great gong's 6 has a dot under it, and the 6 an octave up has none" {
+  tab = open_page()
+  wait(1s)
+
+  // The dot is about two thirds of the way to the bead's edge, and the great gong's is larger.
+  expect color_at(tab, 0.0, -16.0).r < 60 and color_at(tab, 180.0, 12.4).r > 200
+}
+
 test "the ring turns toward the needle as it plays" {
   tab = open_page()
   tab.click("Play")
