@@ -1,5 +1,7 @@
 import widgets/dialog
+import widgets/floating
 import widgets/toasts
+import widgets/tooltips
 import ./keyboard
 import ./sound/speaker { Speaker }
 import ./sound/web_audio { WebAudio }
@@ -24,6 +26,7 @@ view Page() {
     </div>
     <Transport/>
     <Panel/>
+    <tooltips.Tooltips placement={floating.Placement { side: :top, align: :center }}/>
     <toasts.ToastList/>
     <dialog.ConfirmDialog/>
   </main>

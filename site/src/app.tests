@@ -83,6 +83,13 @@ test "it plays on in a hidden tab" {
   expect text_of(tab, ".beat") == "Beat 9 of 16"
 }
 
+test "resting on a ring says what plays it, which helps with the riddles" {
+  tab = open_page()
+  tab.hover("Bonang, 64 beats")
+  wait(1s)
+  expect tab.has_text(css("[role=tooltip]"), "Bonang: rows of kettle gongs")
+}
+
 test "the guide gives a newcomer one step at a time" {
   tab = open_page()
   expect text_of(tab, ".advice") == "Press Play, with your sound on."

@@ -85,3 +85,14 @@ test "after the wheel stops a hair short of a ring, the zoom button still goes a
 test "a pinch on a trackpad zooms as far as the same pinch on a screen" {
   expect rings_for_wheel(PointerEvent { dy: -26.5, ctrl: true }).is_near(0.5, 0.01)
 }
+
+test "turning back sounds the bead that was just passed" {
+  tab = open_page()
+  wait(1s)
+  point(tab, 0.0, -200.0)
+  tab.pointer_down()
+  point(tab, 20.0, -200.0)
+  tab.pointer_up()
+  expect degrees(tab) == 354.3
+  expect Speaker.heard.map(it => it.tone.ratio) == [1.0, 1.0, 1.0]
+}

@@ -1,5 +1,5 @@
 import test_tabs { BrowserTab, css, wait }
-import ./helpers { Ear, flute_pitches, open_page, settle, text_of }
+import ./helpers { Ear, flute_pitches, open_page, open_page_having_caught, settle, text_of }
 import ./sound/speaker { Speaker }
 
 with test_tabs, Speaker = Ear {}
@@ -46,4 +46,20 @@ test "a tap on the picture catches a motif too, and it's still caught after a re
 
   // With the frog caught, the next is the terraces, 41/64 of 26 seconds in.
   expect reply_to_catch(tab) == "Not yet. Something hides in this ring, 17 seconds ahead."
+}
+
+test "once the deep motifs are caught, the hints point outward, and then there are none" {
+  deep = `"terraces", "frog", "swallow", "heron", "gecko", "moth"`
+  (caught, expected) = each(
+    (deep, "Nothing here. Something stirs 4 rings further out."),
+    (`"stairs", ` + deep, "There's nothing left to catch. Just listen."),
+  )
+
+  tab = open_page_having_caught(caught)
+  tab.click("Gambang, 512 beats")
+  for _ in 0..2 { tab.press("right") }
+  settle()
+  expect reply_to_catch(tab) == expected
+  wait(5s)
+  expect text_of(tab, ".advice") == "Press Play, with your sound on."
 }

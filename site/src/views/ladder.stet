@@ -14,6 +14,8 @@ pub view Ladder() {
         class.sounding={presence(ring, player.playhead.depth) > 0}
         style.--hue={hue_of(ring)}
         aria-label="{ring.title}, {ring.beats} beats"
+        data-tip="{ring.title}: {ring.instrument}"
+        data-tip-keys="{Int(ring) + 1}"
         aria-current={ring == @here}
         on.click={player.zoom_to(depth_of(ring))}
       >

@@ -60,3 +60,13 @@ test "a damaged record of the hunt starts it afresh" {
   tab = open_page_having_caught(each(`"frog", "frog"`, `"dragon"`))
   expect tab.is_visible("Motifs 0/7")
 }
+
+test "Play cuts a preview short, and the piece starts at once" {
+  tab = open_page()
+  tab.click("Hear motif 3")
+  wait(400ms)
+  tab.click("Play")
+  wait(1s)
+  expect flute_pitches(Speaker.heard) == frog[..2] and text_of(tab, ".beat") == "Beat 2 of 16"
+  expect tab.count(css(`.contour circle[r="4.5"]`)) == 0
+}

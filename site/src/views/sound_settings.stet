@@ -8,7 +8,7 @@ pub view SoundSettings() {
       for tuning in Tuning.all {
         <button
           aria-pressed={tuning == settings.tuning}
-          title={tuning.mood}
+          data-tip={tuning.mood}
           on.click={settings.set_tuning(tuning)}
         >
           {tuning.title}

@@ -37,6 +37,8 @@ view Zoom() {
     <button
       class="ghost icon"
       aria-label="Zoom out"
+      data-tip="Zoom out"
+      data-tip-keys="-"
       disabled={@goal == 0}
       on.click={player.zoom_out()}
     >
@@ -63,6 +65,8 @@ view Zoom() {
     <button
       class="ghost icon"
       aria-label="Zoom in"
+      data-tip="Zoom in"
+      data-tip-keys="+"
       disabled={@goal == deepest}
       on.click={player.zoom_in()}
     >
