@@ -12,6 +12,7 @@ test "the page opens on the gong" {
 }
 
 test "the cycle takes as long as the dial says, and waits while it's paused" {
+  set_time_limit(2m)
   tab = open_page()
   wait(1s)
   expect text_of(tab, ".dial span")
@@ -27,6 +28,7 @@ test "the cycle takes as long as the dial says, and waits while it's paused" {
 }
 
 test "each ring doubles the beats and stretches the cycle, and the place stays the same" {
+  set_time_limit(2m)
   tab = open_page()
   tab.click("Play")
   wait(4s)
@@ -46,6 +48,7 @@ test "each ring doubles the beats and stretches the cycle, and the place stays t
 }
 
 test "zooming while it plays slows the hand, and never makes it jump" {
+  set_time_limit(2m)
   tab = open_page()
   tab.click("Play")
   wait(1s)

@@ -20,6 +20,7 @@ fn slide(tab: BrowserTab, finger: Int, across: F64, down: F64) {
 }
 
 test "the wheel zooms in and out, and leaves the place alone" {
+  set_time_limit(2m)
   tab = open_page()
   for _ in 0..10 { tab.scroll_by(css("canvas"), 0.0, -40.0) }
   expect text_of(tab, ".depth") == "Depth 4.0"

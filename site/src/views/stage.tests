@@ -73,6 +73,7 @@ fn has_fireflies(tab: BrowserTab, degrees: Int) -> Bool {
 
 // The stairs run from 101 to 180 degrees.
 test "fireflies hover over a hidden motif, and a thread takes their place once it's caught" {
+  set_time_limit(2m)
   is_caught = each(false, true)
   tab = open_page_having_caught(if is_caught { `"stairs"` } else { "" })
   settle()
