@@ -12,8 +12,8 @@ pub data Ear { heard: List<Heard> = [], volume: F64 = 1.0, can_wake: Bool = true
 pub Ear is Speaker {
   fn wake(self) -> Bool { @can_wake }
 
-  fn play(edit self, tones: [Tone], now_ms: Int, wait_ms: F64) {
-    for tone in tones { @heard.push(Heard { ms: F64(now_ms) + wait_ms, tone }) }
+  fn play(edit self, tones: [Tone], _now_us: Int, due_us: Int) {
+    for tone in tones { @heard.push(Heard { ms: F64(due_us) / 1000.0, tone }) }
   }
 
   fn set_volume(edit self, volume: F64) { @volume = volume }

@@ -92,7 +92,7 @@ pub fn turn_by(distance: Int) {
 fn pluck(tick: Tick) {
   if @caught_up_ms - @plucked_ms < 70 { return }
   @plucked_ms = @caught_up_ms
-  strike(tick, 0.0)
+  strike(tick, @caught_up_ms * 1000)
 }
 
 // Plays from just before a motif, at its own depth.
@@ -110,7 +110,8 @@ pub action preview(motif: Motif) {
   for i, tick in motif.ticks() {
     @previewed = (motif, i)
     tone = flute_tone(score.note_at(motif.ring, tick), 0.3, settings.tuning)
-    Speaker.play([tone], clock_ms(), 40.0)
+    now_us = clock_ms() * 1000
+    Speaker.play([tone], now_us, now_us + 40_000)
     await sleep(300ms)
   }
 
@@ -142,10 +143,10 @@ pub fn catch_up() {
   @playhead.glide(elapsed)
   if @is_held or preview.running or not @is_playing { return }
   @playhead.advance(elapsed)
-  for cue in @playhead.take_cues() { strike(cue.tick, cue.wait_ms) }
+  for cue in @playhead.take_cues(now * 1000) { strike(cue.tick, cue.due_us) }
 }
 
-fn strike(tick: Tick, wait_ms: F64) {
+fn strike(tick: Tick, due_us: Int) {
   depth = @playhead.depth
   var tones = strokes_at(score, tick, depth).map(stroke => tone_for(stroke, depth, settings.tuning))
   if hunter.hunt.sung_at(tick, depth) is some(motif) {
@@ -153,7 +154,7 @@ fn strike(tick: Tick, wait_ms: F64) {
     tones.push(flute_tone(note, beat_seconds(motif.ring, depth), settings.tuning))
   }
 
-  if not tones.is_empty() { Speaker.play(tones, @caught_up_ms, wait_ms) }
+  if not tones.is_empty() { Speaker.play(tones, @caught_up_ms * 1000, due_us) }
 }
 
 // Counting from one moment means that the fractions of a millisecond aren't lost at each step.

@@ -16,22 +16,35 @@ pub const notice_ms = 150
 // Time is fed in steps no longer than that notice. So if the page stalls, the music waits for it.
 pub type StepMs = Int where 0 <= it <= notice_ms
 
-// A tick that's about to be reached, and how long there is to go.
-pub data Cue { tick: Tick, wait_ms: F64 }
+// A tick that's about to be reached, and the moment when it's to sound. Moments are in microseconds
+// on the player's clock.
+pub data Cue { tick: Tick, due_us: Int }
 
-// `position` and `next_cue` count on from one cycle to the next. `depth` glides toward `goal`.
+// `position` and `next_cue` count on from one cycle to the next, and the next cue may not sound
+// before `free_at_us`. `depth` glides toward `goal`.
 pub type Playhead {
   pub readonly position: Int = 0,
   pub readonly next_cue: Int = 0,
+  pub readonly free_at_us: Int = 0,
   pub readonly depth: Depth,
   pub readonly goal: Depth,
 }
 
 pub fn Playhead.new(depth: Depth) -> Playhead { Playhead { depth, goal: depth } }
 
-pub fn Playhead.place(self) -> Place { @position.floor_mod(cycle_length) }
+// The place is what's left of the position after its whole cycles, whatever the depth.
+pub fn Playhead.place(self) -> Place {
+  claim (@position - result) % cycle_length == 0
 
-pub fn Playhead.tick(self) -> Tick { @place() / tick_length }
+  @position.floor_mod(cycle_length)
+}
+
+// The latest tick that the listener has reached.
+pub fn Playhead.tick(self) -> Tick {
+  claim result * tick_length <= @place() < (result + 1) * tick_length
+
+  @place() / tick_length
+}
 
 // Zooming only chooses a depth to glide to.
 pub fn Playhead.zoom_to(edit self, depth: Int) {
@@ -63,7 +76,8 @@ pub fn Playhead.advance(edit self, ms: StepMs) {
   @position += @distance_in(ms)
 }
 
-// Turns the ring by hand, forward or back. What it passes over isn't cued.
+// Turns the ring by hand, forward or back. What it passes over isn't cued, and what comes next
+// doesn't wait for cues from the place that it left.
 pub fn Playhead.turn_by(edit self, distance: Int) {
   claim @position == old @position + distance
   claim @depth == old @depth and @goal == old @goal
@@ -71,26 +85,75 @@ pub fn Playhead.turn_by(edit self, distance: Int) {
 
   @position += distance
   @next_cue = @position.ceil_div(tick_length)
+  @free_at_us = 0
 }
 
-// Returns the ticks that have come within the notice since the last call.
-pub fn Playhead.take_cues(edit self) -> List<Cue> {
-  claim identical(self, Playhead { ..old self, next_cue: @next_cue })
+// Returns the ticks that have come within the notice since the last call. A cue can't be taken
+// back, so after a zoom out has quickened the tempo, the next ones may have to wait behind it. They
+// catch up at double speed.
+pub fn Playhead.take_cues(edit self, now_us: Int) -> List<Cue> {
+  claim identical(self, Playhead { ..old self, next_cue: @next_cue, free_at_us: @free_at_us })
 
   // The cues carry on from the last call's, so no tick is skipped or repeated, whatever the zoom.
   claim @next_cue == old @next_cue + result.size
   claim every i, cue in result { cue.tick == (old @next_cue + i).floor_mod(ticks_per_cycle) }
   claim @next_cue * tick_length > @position
 
+  // A tick sounds when the playhead will reach it, or else as soon after that as it can.
+  spec half_tick_us = cycle_ms(old @depth) * 1000 / (2 * ticks_per_cycle)
+  claim every i, cue in result {
+    free_at = if i == 0 { old @free_at_us } else { result[i - 1].due_us + half_tick_us }
+    cue.due_us == max(now_us + time_to_tick(self, old @next_cue + i), free_at)
+  }
+
+  claim @free_at_us
+    == if result.is_empty() {
+      old @free_at_us
+    } else {
+      result[result.size - 1].due_us + half_tick_us
+    }
+
+  // It leaves none that's due within the notice, and so the speaker gets each in good time.
+  claim max(now_us + time_to_tick(self, @next_cue), @free_at_us) >= now_us + notice_ms * 1000
+
+  // No tick is due in the past, or is heard before or with an earlier one, from any call.
+  claim every cue in result {
+    now_us <= cue.due_us and old @free_at_us <= cue.due_us < @free_at_us
+  }
+
+  claim every i in 1..result.size { result[i - 1].due_us < result[i].due_us }
+  claim old @free_at_us <= @free_at_us
+
   horizon = @position + @distance_in(notice_ms)
-  first = @next_cue
-  @next_cue = max(first, horizon.floor_div(tick_length) + 1)
-  List.filled_by(@next_cue - first, i => @cue_for(first + i))
+  cycle_us = cycle_ms(@depth) * 1000
+  var cues = List<Cue>()
+  for count in @next_cue..=horizon.floor_div(tick_length) {
+    // A tick that has to wait beyond the notice is left for a later call.
+    if @free_at_us > now_us + notice_ms * 1000 and count * tick_length > @position { break }
+    wait_us = max(count * tick_length - @position, 0) * cycle_us / cycle_length
+    due_us = max(now_us + wait_us, @free_at_us)
+    cues.push(Cue { tick: count.floor_mod(ticks_per_cycle), due_us })
+    @free_at_us = due_us + cycle_us / (2 * ticks_per_cycle)
+  }
+
+  @next_cue += cues.size
+  proof beyond_the_horizon(@next_cue * tick_length - @position, cycle_ms(@depth))
+  cues
 }
 
-fn Playhead.cue_for(self, count: Int) -> Cue {
-  cycles_ahead = F64(count * tick_length - @position) / F64(cycle_length)
-  Cue { tick: count.floor_mod(ticks_per_cycle), wait_ms: cycles_ahead * F64(cycle_ms(@depth)) }
+// The microseconds that it takes to reach a tick, at the tempo of the present depth.
+spec fn time_to_tick(playhead: Playhead, count: Int) -> Int {
+  ahead = count * tick_length - playhead.position
+  if ahead <= 0 { 0 } else { ahead * (cycle_ms(playhead.depth) * 1000) / cycle_length }
+}
+
+// What's further off than the playhead goes within the notice takes at least that long to reach.
+proof fn beyond_the_horizon(ahead: Int, cycle: Int) {
+  require cycle > 0
+
+  claim if ahead > notice_ms * cycle_length / cycle {
+    ahead * (cycle * 1000) / cycle_length >= notice_ms * 1000
+  }
 }
 
 fn Playhead.distance_in(self, ms: StepMs) -> Int { ms * cycle_length / cycle_ms(@depth) }

@@ -4,7 +4,7 @@ type Move = zoom(Depth) | play(StepMs)
 fn play_for(edit playhead: Playhead, ms: Int) -> List<(Int, F64)> {
   var heard = List<(Int, F64)>()
   for now in 0..ms by 20 {
-    for cue in playhead.take_cues() { heard.push((cue.tick, F64(now) + cue.wait_ms)) }
+    for cue in playhead.take_cues(now * 1000) { heard.push((cue.tick, F64(cue.due_us) / 1000.0)) }
     playhead.advance(20)
   }
 
@@ -22,22 +22,56 @@ test "ticks sound evenly, and the cycle comes round on time" {
   }
 }
 
-test "however the listener zooms, every tick is cued once and in order" (moves: List<Move>) {
-  var playhead = Playhead(0), count = 0
+// Makes these moves, and expects every tick to be cued once, after the last, and about on time.
+fn expect_cues_in_order(depth: Depth, moves: [Move]) {
+  var playhead = Playhead(depth), count = 0, now_us = 0, last_us = -1
   for move in moves {
     match move {
-      :zoom(depth) => playhead.zoom_to(depth)
+      :zoom(goal) => playhead.zoom_to(goal)
       :play(ms) => {
         playhead.glide(ms)
         playhead.advance(ms)
+        now_us += ms * 1000
       }
     }
 
-    for cue in playhead.take_cues() {
-      expect cue.tick == count % 512 and cue.wait_ms <= 150.0
+    for cue in playhead.take_cues(now_us) {
+      expect cue.tick == count % 512 and last_us < cue.due_us
+      expect 0 <= cue.due_us - now_us <= 150_000
       count += 1
+      last_us = cue.due_us
     }
   }
+}
+
+test "however the listener zooms, every tick is cued once and in order" (
+  depth: Depth,
+  moves: List<Move>,
+) {
+  expect_cues_in_order(depth, moves)
+}
+
+// With steps of 100 ms, a tick used to be due before the one that it followed.
+test "a zoom right out keeps the ticks in order, however slow the page is" {
+  step = each(1, 16, 40, 100, 150)
+  for lead_in in 0..=150 {
+    zoom: List<Move> = [:play(0), :play(lead_in), :zoom(0)]
+    expect_cues_in_order(deepest, zoom + List.filled(600 / step, Move.play(step)))
+  }
+}
+
+test "ticks that had to wait are back on time once the zoom has settled" {
+  var playhead = Playhead(deepest)
+  playhead.zoom_to(0)
+  for step in 0..20 {
+    _ = playhead.take_cues(step * 150_000)
+    playhead.glide(150)
+    playhead.advance(150)
+  }
+
+  (count, position) = (playhead.next_cue, playhead.position)
+  wait_us = (count * tick_length - position) * 9_000_000 / cycle_length
+  expect playhead.take_cues(3_000_000)[0].due_us == 3_000_000 + wait_us
 }
 
 test "a zoom from end to end settles within three seconds" {
@@ -52,5 +86,6 @@ test "turning back past the great gong reaches the end of the cycle before, and 
   _ = play_for(edit playhead, 20)
   playhead.turn_by(-3 * tick_length)
   expect playhead.tick() == 509
-  expect play_for(edit playhead, 400).map(((tick, _)) => tick) == [510, 511, 0]
+  expect play_for(edit playhead, 400).map(((tick, ms)) => (tick, ms.round()))
+    == [(510, 121.0), (511, 261.0), (0, 402.0)]
 }

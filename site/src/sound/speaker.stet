@@ -5,8 +5,8 @@ pub port Speaker {
   // A browser only allows this in a click or a key press. Returns false if it can't make sound.
   wake() -> Bool
 
-  // Starts all the tones together, `wait_ms` after the moment `now_ms` on the player's clock.
-  play(tones: [Tone], now_ms: Int, wait_ms: F64)
+  // Starts all the tones together at `due_us`. Both moments are on the player's clock.
+  play(tones: [Tone], now_us: Int, due_us: Int)
 
   // The volume runs from 0 to 1.
   set_volume(volume: F64)

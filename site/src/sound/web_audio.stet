@@ -24,7 +24,7 @@ pub data WebAudio {}
 pub WebAudio is Speaker {
   fn wake(self) -> Bool { open_hall() }
 
-  fn play(self, tones: [Tone], now_ms: Int, wait_ms: F64) { strike_all(tones, now_ms, wait_ms) }
+  fn play(self, tones: [Tone], now_us: Int, due_us: Int) { strike_all(tones, now_us, due_us) }
 
   fn set_volume(self, volume: F64) { fade_to(volume) }
 }
@@ -36,7 +36,7 @@ fn open_hall() -> Bool {
   true
 }
 
-fn strike_all(tones: [Tone], now_ms: Int, wait_ms: F64) {
+fn strike_all(tones: [Tone], now_us: Int, due_us: Int) {
   room = @hall else return
 
   // A suspended context keeps its strokes, and would sound them all at once when it resumed. It's
@@ -49,7 +49,7 @@ fn strike_all(tones: [Tone], now_ms: Int, wait_ms: F64) {
 
   if @beats_while_suspended > 2 { return }
 
-  start = audio_time(room.context, now_ms, wait_ms)
+  start = audio_time(room.context, now_us, due_us)
   for tone in tones { strike(room, tone, start) }
 }
 
@@ -105,13 +105,13 @@ fn buffer_of(context: BaseAudioContext, channels: [List<F32>]) -> AudioBuffer {
 
 // The audio clock moves in jumps of a few milliseconds. Following it slowly keeps those out of the
 // rhythm, and a large gap, as after a sleep, is closed at once.
-fn audio_time(context: AudioContext, now_ms: Int, wait_ms: F64) -> F64 {
-  now = F64(now_ms) / 1000.0
+fn audio_time(context: AudioContext, now_us: Int, due_us: Int) -> F64 {
+  now = F64(now_us) / 1e6
   error = context.current_time - now - @clock_lead
   @clock_lead += if error.abs() > 0.06 { error } else { error / 100.0 }
 
   // Even a late stroke gets a moment's notice, or its tones would each start as they were made.
-  max(now + @clock_lead + wait_ms / 1000.0, context.current_time + 0.02)
+  max(F64(due_us) / 1e6 + @clock_lead, context.current_time + 0.02)
 }
 
 fn strike(room: Hall, tone: Tone, start: F64) {
