@@ -12,8 +12,13 @@ const growth_per_ring = 1.7
 // This is in pixels. It's four clicks of a mouse's wheel, or one easy swipe on a trackpad.
 const scroll_per_ring = 400.0
 
-// A drag remembers how far it has turned the cycle. A pinch lasts until every finger has lifted.
-type Gesture = resting | dragging(turned: Int) | pinching
+// One finger of a pinch lands first, and may slip. It isn't taken for a drag until it has been
+// alone for this long and gone this far, or has lifted.
+const second_finger_wait = 250ms
+const longest_slip_pixels = 48.0
+
+// A slip remembers how far the finger has gone. A pinch lasts until every finger has lifted.
+type Gesture = resting | slipping(across: F64, down: F64) | dragging | pinching
 
 var pointers = Pointers()
 var gesture = Gesture.resting
@@ -22,23 +27,35 @@ pub fn press(event: PointerEvent) {
   if event.button != 0 { return }
   @pointers.press(event)
   if @pointers.count() < 2 { return }
-
-  // One finger of a pinch lands first, and may slip. A zoom mustn't move the listener's place.
-  if @gesture is :dragging(turned) { player.turn_by(-turned) }
   player.let_go()
   @gesture = :pinching
 }
 
 pub fn move(event: PointerEvent) {
   motion = @pointers.move(event) else return
-  match @gesture {
-    :pinching => zoom_by(rings_for_pinch(motion))
-    :dragging(turned) => @gesture = :dragging(turned + drag(motion, event))
-    :resting => {
-      player.hold()
-      @gesture = :dragging(drag(motion, event))
-    }
+  if @gesture == :resting {
+    player.hold()
+    @gesture = if event.touch { :slipping(0.0, 0.0) } else { :dragging }
   }
+
+  match @gesture {
+    :resting => {}
+    :slipping(across, down) => {
+      @gesture = :slipping(across + motion.dx, down + motion.dy)
+      player.slip_by(turn_for(motion, event))
+    }
+    :dragging => player.turn_by(turn_for(motion, event))
+    :pinching => zoom_by(rings_for_pinch(motion))
+  }
+}
+
+task notice_drag {
+  run while @gesture is :slipping(_, _)
+
+  await sleep(second_finger_wait)
+  await until @gesture is :slipping(across, down) and across.hypot(down) > longest_slip_pixels
+  player.keep_slip()
+  @gesture = :dragging
 }
 
 pub fn lift(event: PointerEvent) {
@@ -81,18 +98,17 @@ task rest_on_blur {
 }
 
 fn rest() {
+  if @gesture is :slipping(_, _) { player.keep_slip() }
   @pointers = Pointers()
   @gesture = :resting
   player.let_go()
 }
 
-// Turns the cycle so that it follows the pointer, and returns how far that was.
-fn drag(motion: Motion, event: PointerEvent) -> Int {
+// How far the cycle has to turn to follow the pointer.
+fn turn_for(motion: Motion, event: PointerEvent) -> Int {
   camera = Camera(event.width, event.height, player.playhead.depth, player.playhead.place())
   from = Point { x: motion.x - motion.dx, y: motion.y - motion.dy }
-  distance = camera.turn_between(from, Point { x: motion.x, y: motion.y })
-  player.turn_by(distance)
-  distance
+  camera.turn_between(from, Point { x: motion.x, y: motion.y })
 }
 
 fn zoom_by(rings: F64) {

@@ -1,5 +1,5 @@
 import test_tabs { BrowserTab, css, wait }
-import ./helpers { Ear, degrees, from_middle, heard_from, open_page, settle, text_of }
+import ./helpers { Ear, degrees, from_middle, heard_from, open_page, settle, slide, text_of, touch }
 import ./sound/speaker { Speaker }
 
 with test_tabs, Speaker = Ear {}
@@ -7,16 +7,6 @@ with test_tabs, Speaker = Ear {}
 fn point(tab: BrowserTab, across: F64, down: F64) {
   (x, y) = from_middle(tab, across, down)
   tab.point_at(css("canvas"), x, y)
-}
-
-fn touch(tab: BrowserTab, finger: Int, across: F64, down: F64) {
-  (x, y) = from_middle(tab, across, down)
-  tab.finger_down(css("canvas"), x, y, finger: finger)
-}
-
-fn slide(tab: BrowserTab, finger: Int, across: F64, down: F64) {
-  (x, y) = from_middle(tab, across, down)
-  tab.finger_move(css("canvas"), x, y, finger: finger)
 }
 
 test "the wheel zooms in and out, and leaves the place alone" {
@@ -71,6 +61,67 @@ test "a pinch keeps the place, though one finger slips before it and one after" 
   settle()
   expect text_of(tab, ".depth") == "Depth 4.0" and degrees(tab) == 0.0
   expect tab.is_visible("Play")
+}
+
+// The slenthem's second beat is due at 875 ms. These slips pull it past the needle before it's cued
+// and after, or back again once it has sounded. The music waits until the second finger lands.
+test "a pinch while it plays strikes each beat once, though its first finger slips" {
+  set_time_limit(2m)
+  (start_ms, slip, late_ms, depth) = each(
+    (800, -15.0, 30, "4.0"),
+    (800, -9.0, 30, "4.1"),  // This could still be a tap, so its pixels count toward the pinch.
+    (600, -40.0, 30, "4.0"),
+    (950, 40.0, 30, "4.0"),
+    (800, -120.0, 200, "4.0"),
+    (800, -15.0, 1000, "4.0"),
+  )
+
+  tab = open_page()
+  tab.click("Play")
+  wait(Duration.from_ms(start_ms))
+  touch(tab, 1, 0.0, -150.0)
+  slide(tab, 1, slip, -150.0)
+  wait(Duration.from_ms(late_ms))
+  touch(tab, 2, slip + 100.0, -150.0)
+  slide(tab, 2, slip + 170.0, -150.0)
+  tab.finger_up(finger: 2)
+  tab.finger_up(finger: 1)
+  wait(Duration.from_ms(3500 - start_ms))
+  heard = heard_from(Speaker.heard, :slenthem)
+  expect heard.map(it => it.tone.ratio.round_to(2)) == [1.0, 1.15, 1.32, 1.74]
+  expect text_of(tab, ".depth") == "Depth {depth}"
+  if start_ms >= 800 { expect (heard[1].ms - heard[0].ms).is_near(875.0, 1.0) }
+}
+
+test "a finger's drag is heard once it can't be a pinch, and a later pinch keeps the new place" {
+  tab = open_page()
+  wait(1s)
+  touch(tab, 1, 200.0, 20.0)
+  slide(tab, 1, 0.0, -200.0)
+  wait(200ms)
+  expect degrees(tab) == 95.7 and Speaker.heard.is_empty()
+  wait(100ms)
+  expect heard_from(Speaker.heard, :gong).map(it => it.tone.ratio.round_to(2)) == [1.51]
+  touch(tab, 2, 100.0, -200.0)
+  slide(tab, 2, 170.0, -200.0)
+  expect text_of(tab, ".depth") == "Depth 4.0" and degrees(tab) == 95.7
+}
+
+test "a finger's short drag is heard when it lifts, and the music starts from there" {
+  tab = open_page()
+  wait(1s)
+  touch(tab, 1, 0.0, -200.0)
+  slide(tab, 1, 20.0, -200.0)
+  wait(1s)
+  expect Speaker.heard.is_empty()
+  tab.finger_up()
+  expect degrees(tab) == 354.3 and Speaker.heard.size == 3
+  tab.click("Play")
+  wait(500ms)
+
+  // The great gong is 5.7 degrees ahead, of a cycle that takes 14 seconds.
+  gongs = heard_from(Speaker.heard, :gong)
+  expect gongs.size == 2 and (gongs[1].ms - gongs[0].ms).is_near(222.0, 1.0)
 }
 
 test "after the wheel stops a hair short of a ring, the zoom button still goes a whole ring" {

@@ -60,3 +60,13 @@ pub fn degrees(tab: BrowserTab) -> F64 {
   transform = tab.attribute(css(".hand"), "transform") else panic("the hand has no transform")
   transform.replace("rotate(", "").replace(")", "").to_float() else panic("the hand has no angle")
 }
+
+pub fn touch(tab: BrowserTab, finger: Int, across: F64, down: F64) {
+  (x, y) = from_middle(tab, across, down)
+  tab.finger_down(css("canvas"), x, y, finger: finger)
+}
+
+pub fn slide(tab: BrowserTab, finger: Int, across: F64, down: F64) {
+  (x, y) = from_middle(tab, across, down)
+  tab.finger_move(css("canvas"), x, y, finger: finger)
+}

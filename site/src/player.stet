@@ -72,9 +72,20 @@ pub fn hold() {
   @is_held = true
 }
 
+// Any slip that hasn't been kept springs back.
 pub fn let_go() {
   catch_up()
+  @playhead.set_slip(0)
   @is_held = false
+}
+
+pub fn slip_by(distance: Int) { @playhead.set_slip(@playhead.slip + distance) }
+
+// The slip was a turn after all.
+pub fn keep_slip() {
+  distance = @playhead.slip
+  @playhead.set_slip(0)
+  turn_by(distance)
 }
 
 pub fn turn_by(distance: Int) {

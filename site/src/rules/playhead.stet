@@ -21,9 +21,11 @@ pub type StepMs = Int where 0 <= it <= notice_ms
 pub data Cue { tick: Tick, due_us: Int }
 
 // `position` and `next_cue` count on from one cycle to the next, and the next cue may not sound
-// before `free_at_us`. `depth` glides toward `goal`.
+// before `free_at_us`. `depth` glides toward `goal`. `slip` is how far a finger has pulled the ring
+// while it may still be the first of a pinch, which is seen but not heard.
 pub type Playhead {
   pub readonly position: Int = 0,
+  pub readonly slip: Int = 0,
   pub readonly next_cue: Int = 0,
   pub readonly free_at_us: Int = 0,
   pub readonly depth: Depth,
@@ -32,11 +34,11 @@ pub type Playhead {
 
 pub fn Playhead.new(depth: Depth) -> Playhead { Playhead { depth, goal: depth } }
 
-// The place is what's left of the position after its whole cycles, whatever the depth.
+// The place is what's left of the position and the slip after whole cycles, whatever the depth.
 pub fn Playhead.place(self) -> Place {
-  claim (@position - result) % cycle_length == 0
+  claim (@position + @slip - result) % cycle_length == 0
 
-  @position.floor_mod(cycle_length)
+  (@position + @slip).floor_mod(cycle_length)
 }
 
 // The latest tick that the listener has reached.
@@ -80,12 +82,19 @@ pub fn Playhead.advance(edit self, ms: StepMs) {
 // doesn't wait for cues from the place that it left.
 pub fn Playhead.turn_by(edit self, distance: Int) {
   claim @position == old @position + distance
-  claim @depth == old @depth and @goal == old @goal
+  claim @depth == old @depth and @goal == old @goal and @slip == old @slip
   claim (@next_cue - 1) * tick_length < @position <= @next_cue * tick_length
 
   @position += distance
   @next_cue = @position.ceil_div(tick_length)
   @free_at_us = 0
+}
+
+// A slip leaves the cues alone, so once it's set back to 0 it's as if it had never happened.
+pub fn Playhead.set_slip(edit self, distance: Int) {
+  claim identical(self, Playhead { ..old self, slip: distance })
+
+  @slip = distance
 }
 
 // Returns the ticks that have come within the notice since the last call. A cue can't be taken
