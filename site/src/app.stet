@@ -2,16 +2,35 @@ import widgets/dialog
 import widgets/floating
 import widgets/toasts
 import widgets/tooltips
+import ./hands
 import ./keyboard
+import ./player
+import ./rules/playhead { Playhead }
 import ./sound/speaker { Speaker }
 import ./sound/web_audio { WebAudio }
 import ./views/dial { Dial }
 import ./views/guide { Guide }
+import ./views/motifs
 import ./views/panel { Panel }
 import ./views/stage { Stage }
 import ./views/transport { Transport }
 
 with Speaker = WebAudio {}
+
+// Zooming never loses the listener's place. Only a drag, the arrow keys and Visit turn the ring,
+// only the clock plays it on, and nothing starts it afresh.
+claim never uses Playhead.turn_by except [
+  hands.drag,
+  hands.keep_slip,
+  keyboard.turn,
+  motifs.VisitButton,
+]
+
+claim never uses player.slip_by except [hands.slip]
+claim never uses Playhead.set_slip except [player.slip_by, player.keep_slip, player.let_go]
+claim never uses Playhead.advance except [player.catch_up]
+claim never uses Playhead.take_cues except [player.catch_up]
+claim never uses Playhead.new
 
 view Page() {
   <main class="page dark" on.keydown={keyboard.press(event)}>

@@ -5,6 +5,7 @@ import ./hunter
 import ./picture/camera { Camera, Point }
 import ./player
 import ./rules/depth { one_ring }
+import ./rules/playhead { Playhead }
 
 // The picture grows by about this much from one ring to the next, so it keeps up with a pinch.
 const growth_per_ring = 1.7
@@ -24,6 +25,8 @@ var pointers = Pointers()
 var gesture = Gesture.resting
 
 pub fn press(event: PointerEvent) {
+  claim never uses Playhead.turn_by
+
   if event.button != 0 { return }
   @pointers.press(event)
   if @pointers.count() < 2 { return }
@@ -40,11 +43,8 @@ pub fn move(event: PointerEvent) {
 
   match @gesture {
     :resting => {}
-    :slipping(across, down) => {
-      @gesture = :slipping(across + motion.dx, down + motion.dy)
-      player.slip_by(turn_for(motion, event))
-    }
-    :dragging => player.turn_by(turn_for(motion, event))
+    :slipping(across, down) => slip(across + motion.dx, down + motion.dy, turn_for(motion, event))
+    :dragging => drag(turn_for(motion, event))
     :pinching => zoom_by(rings_for_pinch(motion))
   }
 }
@@ -54,9 +54,21 @@ task notice_drag {
 
   await sleep(second_finger_wait)
   await until @gesture is :slipping(across, down) and across.hypot(down) > longest_slip_pixels
+  keep_slip()
+}
+
+fn slip(across: F64, down: F64, distance: Int) {
+  @gesture = :slipping(across, down)
+  player.slip_by(distance)
+}
+
+fn keep_slip() {
+  if @gesture is not :slipping(_, _) { return }
   player.keep_slip()
   @gesture = :dragging
 }
+
+fn drag(distance: Int) { player.turn_by(distance) }
 
 pub fn lift(event: PointerEvent) {
   is_tap = @pointers.lift(event)
@@ -78,6 +90,9 @@ pub fn cancel(event: PointerEvent) {
 }
 
 pub fn wheel(event: PointerEvent) {
+  claim never uses Playhead.turn_by
+  claim never uses Playhead.set_slip
+
   event.prevent_default()
   zoom_by(rings_for_wheel(event))
 }
@@ -98,7 +113,7 @@ task rest_on_blur {
 }
 
 fn rest() {
-  if @gesture is :slipping(_, _) { player.keep_slip() }
+  keep_slip()
   @pointers = Pointers()
   @gesture = :resting
   player.let_go()
@@ -112,6 +127,9 @@ fn turn_for(motion: Motion, event: PointerEvent) -> Int {
 }
 
 fn zoom_by(rings: F64) {
+  claim never uses Playhead.turn_by
+  claim never uses Playhead.set_slip
+
   change = (rings * F64(one_ring)).round().to_int_clamped(-one_ring, one_ring)
   player.zoom_to(player.playhead.goal + change)
 }

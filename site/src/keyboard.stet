@@ -59,9 +59,11 @@ fn run(shortcut: Shortcut) {
     :zoom_in => player.zoom_in()
     :zoom_out => player.zoom_out()
     :go_to(ring) => player.zoom_to(depth_of(ring))
-    :back => player.turn_by(-turn_step)
-    :forward => player.turn_by(turn_step)
+    :back => turn(-turn_step)
+    :forward => turn(turn_step)
     :try_catch => hunter.try_catch(player.playhead)
     :bookmark => favorites.toggle(player.playhead.goal)
   }
 }
+
+fn turn(distance: Int) { player.turn_by(distance) }

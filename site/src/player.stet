@@ -14,7 +14,9 @@ import ./sound/speaker { Speaker }
 const run_up_ticks = 16
 
 // The piece opens with three rings, so there's a tune to hear and somewhere to go either way.
-pub var playhead = Playhead(depth_of(:slenthem))
+const opening = Playhead(depth_of(:slenthem))
+
+pub var playhead = opening
 pub var is_playing = false
 pub var has_played = false
 pub var has_zoomed = false

@@ -31,6 +31,12 @@ pub type Playhead {
   pub readonly depth: Depth,
   pub readonly goal: Depth,
 }
+  // These hold for any method that's added later. app.stet says who may call the exceptions.
+  claim every method except [advance, turn_by] { @position == old @position }
+  claim every method except [set_slip] { @slip == old @slip }
+  claim every method except [take_cues, turn_by] {
+    @next_cue == old @next_cue and @free_at_us == old @free_at_us
+  }
 
 pub fn Playhead.new(depth: Depth) -> Playhead { Playhead { depth, goal: depth } }
 
@@ -38,7 +44,7 @@ pub fn Playhead.new(depth: Depth) -> Playhead { Playhead { depth, goal: depth } 
 pub fn Playhead.place(self) -> Place {
   claim (@position + @slip - result) % cycle_length == 0
 
-  (@position + @slip).floor_mod(cycle_length)
+  (@position.floor_mod(cycle_length) + @slip.floor_mod(cycle_length)) % cycle_length
 }
 
 // The latest tick that the listener has reached.
@@ -82,7 +88,7 @@ pub fn Playhead.advance(edit self, ms: StepMs) {
 // doesn't wait for cues from the place that it left.
 pub fn Playhead.turn_by(edit self, distance: Int) {
   claim @position == old @position + distance
-  claim @depth == old @depth and @goal == old @goal and @slip == old @slip
+  claim @depth == old @depth and @goal == old @goal
   claim (@next_cue - 1) * tick_length < @position <= @next_cue * tick_length
 
   @position += distance

@@ -46,13 +46,17 @@ view Card(motif: Motif, label: Str) {
     </button>
     if @is_caught {
       <p><strong>{motif.title}</strong><small>"In the {motif.ring.title}"</small></p>
-      <button class="ghost small" aria-label="Visit {motif.title}" on.click={player.visit(motif)}>
-        "Visit"
-      </button>
+      <VisitButton motif={motif}/>
     } else {
       <p>{riddle(motif)}</p>
     }
   </li>
+}
+
+view VisitButton(motif: Motif) {
+  <button class="ghost small" aria-label="Visit {motif.title}" on.click={player.visit(motif)}>
+    "Visit"
+  </button>
 }
 
 // The tune's rise and fall, with the note that's being previewed picked out.

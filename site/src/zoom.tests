@@ -1,0 +1,104 @@
+// Every way of zooming, tried from the middle of the cycle. Add any new one to `Way`.
+import test_tabs { BrowserTab, css, wait }
+import ./helpers { Ear, degrees, heard_from, open_page, slide, text_of, touch }
+import ./rules/score { score }
+import ./sound/speaker { Speaker }
+import ./sound/tuning { Tuning }
+
+with test_tabs, Speaker = Ear {}
+
+// They're taken in this order from depth 6.0, so the gendèr can always be heard.
+table Way         | arrives_at: Str {
+  zoom_in_button  | "7.0"
+  zoom_out_button | "6.0"
+  slider_in       | "7.5"
+  slider_out      | "6.5"
+  inner_name      | "8.0"
+  outer_name      | "7.0"
+  plus_key        | "8.0"
+  minus_key       | "7.0"
+  outer_number    | "6.0"
+  inner_number    | "7.0"
+  wheel_out       | "6.5"
+  wheel_in        | "7.0"
+  pinch_in        | "8.0"
+  pinch_out       | "7.0"
+  bookmark        | "6.0"
+}
+
+fn zoom(tab: BrowserTab, way: Way) {
+  match way {
+    :zoom_in_button => tab.click("Zoom in")
+    :zoom_out_button => tab.click("Zoom out")
+    :slider_in => tab.type("Depth", "6500")
+    :slider_out => tab.type("Depth", "5500")
+    :inner_name => tab.click("Gambang, 512 beats")
+    :outer_name => tab.click("Peking, 256 beats")
+    :plus_key => tab.press("+")
+    :minus_key => tab.press("-")
+    :outer_number => tab.press("6")
+    :inner_number => tab.press("7")
+    :wheel_out => tab.scroll_by(css("canvas"), 0.0, 200.0)
+    :wheel_in => tab.scroll_by(css("canvas"), 0.0, -200.0)
+    :pinch_in => pinch(tab, 100.0, 170.0)
+    :pinch_out => pinch(tab, 170.0, 100.0)
+    :bookmark => tab.click("Go to depth 6.0")
+  }
+
+  expect text_of(tab, ".depth") == "Depth {way.arrives_at}"
+}
+
+// The first finger slips before the second lands, which is `from` pixels away.
+fn pinch(tab: BrowserTab, from: F64, to: F64) {
+  touch(tab, 1, 30.0, -150.0)
+  slide(tab, 1, 0.0, -150.0)
+  touch(tab, 2, from, -150.0)
+  slide(tab, 2, to, -150.0)
+  tab.finger_up(finger: 2)
+  tab.finger_up(finger: 1)
+}
+
+// Plays for four seconds at depth 6.0, which is bookmarked.
+fn open_playing() -> BrowserTab {
+  tab = open_page()
+  tab.click("Gendèr, 128 beats")
+  tab.click("Bookmark")
+  tab.click("Bookmarks 1")
+  wait(2s)
+  tab.click("Play")
+  wait(4s)
+  tab
+}
+
+test "while it's paused, no way of zooming moves the place or makes a sound" {
+  set_time_limit(3m)
+  tab = open_playing()
+  tab.click("Pause")
+  (place, heard) = (degrees(tab), Speaker.heard.size)
+  expect place.is_near(40.0, 0.1)
+  for way in Way.all {
+    zoom(tab, way)
+    wait(500ms)
+    expect (way, degrees(tab), Speaker.heard.size) == (way, place, heard)
+  }
+}
+
+test "while it plays, no way of zooming makes the hand jump, or loses or repeats a note" {
+  set_time_limit(3m)
+  tab = open_playing()
+  for way in Way.all {
+    before = degrees(tab)
+    zoom(tab, way)
+    wait(500ms)
+
+    // Half a second is 2.5 degrees at depth 8.0, and 5 at 6.0. The hand may be 40 ms behind.
+    expect 2.2 < degrees(tab) - before < 5.5
+  }
+
+  heard = heard_from(Speaker.heard, :gender)
+  tune = score.melody(:gender).map(note => Tuning.slendro.ratio(note))
+  expect heard.size > 30 and heard.map(it => it.tone.ratio) == tune[..heard.size]
+
+  // Its beat lasts from 281 ms to 563 at these depths.
+  for i in 1..heard.size { expect 280.0 < heard[i].ms - heard[i - 1].ms < 564.0 }
+}
