@@ -155,3 +155,27 @@ test("through a pinch on a trackpad, the slenthem's tune goes on in time", async
   // Its beat is 875 ms at the first depth, and 1,188 at the second.
   for (let i = 2; i < tune.length; i++) assertNear(tune[i].at - tune[i - 1].at, 1.03, 0.16, "a beat");
 });
+
+test("when the audio clock stalls, no beat overtakes another, and they come back to time", async () => {
+  // A stall is noticed as a beat is cued, so this puts them all through the beat and its notice.
+  const strokes = await site.inPage(async () => {
+    await listener.click("Gambang, 512 beats");
+    await listener.wait(3_000);
+    await listener.click("Play");
+    for (let i = 0; i < 40; i++) {
+      await listener.wait(1_007);
+      listener.stallAudio(400);
+    }
+
+    await listener.wait(2_000);
+    return listener.strokes;
+  });
+
+  const beats = strokesOf(strokes, 7).map((it) => it.at);
+  assert.equal(beats.length, 302);
+  for (let i = 1; i < beats.length; i++) {
+    assert(beats[i] > beats[i - 1], `beat ${i} is at ${beats[i]}, after one at ${beats[i - 1]}`);
+  }
+
+  assertNear(beats.at(-1) - beats.at(-2), 72 / 512, 0.001, "the last beat");
+});

@@ -160,6 +160,10 @@ pub fn catch_up() {
 }
 
 fn strike(tick: Tick, due_us: Int) {
+  // All that shares a tick goes to the speaker in one call, for the moment that it was cued.
+  claim Speaker.play.calls.size <= 1
+  claim before Speaker.play(_, _, at_us) { at_us == due_us }
+
   depth = @playhead.depth
   var tones = strokes_at(score, tick, depth).map(stroke => tone_for(stroke, depth, settings.tuning))
   if hunter.hunt.sung_at(tick, depth) is some(motif) {

@@ -15,6 +15,7 @@
 
   window.AudioContext = class extends OfflineAudioContext {
     playedMs = 0;
+    stalledUntilMs = 0;
 
     constructor() {
       super(2, listener.seconds * rate, rate);
@@ -78,7 +79,7 @@
     async wait(ms) {
       for (let i = 0; i < ms; i++) {
         nowMs += 1;
-        if (context) context.playedMs += 1;
+        if (context && nowMs > context.stalledUntilMs) context.playedMs += 1;
         for (const [id, timer] of [...timers]) {
           if (timer.dueMs > nowMs || !timers.delete(id)) continue;
           timer.run();
@@ -86,6 +87,9 @@
         }
       }
     },
+
+    // The audio clock stands still while the page's goes on, as when headphones are connecting.
+    stallAudio(ms) { context.stalledUntilMs = nowMs + ms; },
 
     async click(name) {
       (await control(name)).click();

@@ -1,6 +1,7 @@
 // The real speaker, which plays through the browser's Web Audio.
 import browser
 import ../rules/ring { Ring }
+import ./audio_clock { AudioClock }
 import ./mix { Tone, seating }
 import ./samples { breath_of_flute, echo_of_hall, stroke_of }
 import ./speaker { Speaker }
@@ -14,9 +15,7 @@ var hall: Hall? = none
 // This is kept apart from the hall, since the volume is set before there is one.
 var master_gain = 1.0
 
-// How many seconds the audio clock is ahead of the player's.
-var clock_lead = 0.0
-
+var audio_clock = AudioClock()
 var beats_while_suspended = 0
 
 pub data WebAudio {}
@@ -49,8 +48,19 @@ fn strike_all(tones: [Tone], now_us: Int, due_us: Int) {
 
   if @beats_while_suspended > 2 { return }
 
-  start = audio_time(room.context, now_us, due_us)
-  for tone in tones { strike(room, tone, start) }
+  audio_now_us = (room.context.current_time * 1e6).round().to_int_clamped()
+  start_us = @audio_clock.start_for(due_us, now_us, audio_now_us)
+  strike_together(room, tones, start_us)
+}
+
+fn strike_together(room: Hall, tones: [Tone], start_us: Int) {
+  // Each tone is struck once, as it was given, and all at the one moment.
+  claim strike.calls.size == tones.size
+  claim before strike(_, tone, at_us) {
+    at_us == start_us and identical(tone, tones[strike.calls.size])
+  }
+
+  for tone in tones { strike(room, tone, start_us) }
 }
 
 fn fade_to(volume: F64) {
@@ -103,18 +113,8 @@ fn buffer_of(context: BaseAudioContext, channels: [List<F32>]) -> AudioBuffer {
   buffer
 }
 
-// The audio clock moves in jumps of a few milliseconds. Following it slowly keeps those out of the
-// rhythm, and a large gap, as after a sleep, is closed at once.
-fn audio_time(context: AudioContext, now_us: Int, due_us: Int) -> F64 {
-  now = F64(now_us) / 1e6
-  error = context.current_time - now - @clock_lead
-  @clock_lead += if error.abs() > 0.06 { error } else { error / 100.0 }
-
-  // Even a late stroke gets a moment's notice, or its tones would each start as they were made.
-  max(F64(due_us) / 1e6 + @clock_lead, context.current_time + 0.02)
-}
-
-fn strike(room: Hall, tone: Tone, start: F64) {
+fn strike(room: Hall, tone: Tone, start_us: Int) {
+  start = F64(start_us) / 1e6
   instrument = if tone.part is :struck(ring) { room.struck[Int(ring)] } else { room.flute }
   source = AudioBufferSourceNode(room.context, buffer: instrument.sample, playback_rate: tone.ratio)
   damper = GainNode(room.context, gain: tone.loudness)
