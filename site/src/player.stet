@@ -2,7 +2,7 @@
 import ./hunter
 import ./rules/depth { beat_seconds, depth_of, nearest_ring, nearest_tenth, one_ring }
 import ./rules/motif { Motif }
-import ./rules/playhead { Playhead, notice_ms, tick_length }
+import ./rules/playhead { Cue, Playhead, notice_ms, tick_length }
 import ./rules/ring { Tick }
 import ./rules/score { score }
 import ./rules/stroke { strokes_at }
@@ -156,7 +156,14 @@ pub fn catch_up() {
   @playhead.glide(elapsed)
   if @is_held or preview.running or not @is_playing { return }
   @playhead.advance(elapsed)
-  for cue in @playhead.take_cues(now * 1000) { strike(cue.tick, cue.due_us) }
+  strike_cues(@playhead.take_cues(now * 1000))
+}
+
+fn strike_cues(cues: [Cue]) {
+  claim strike.calls.size == cues.size
+  claim before strike(tick, due_us) { cues[strike.calls.size] == Cue { tick, due_us } }
+
+  for cue in cues { strike(cue.tick, cue.due_us) }
 }
 
 fn strike(tick: Tick, due_us: Int) {

@@ -27,6 +27,9 @@ pub fn Bookmarks.near(self, depth: Depth) -> Bookmark? {
 pub fn Bookmarks.add(edit self, depth: Depth, name: Str = "") {
   claim @all.any(mark => (mark.depth - depth).abs() <= one_ring / 20)
   claim every mark in old @all { @all.has(mark) }
+  claim every mark in @all {
+    (old @all).has(mark) or (mark.depth == nearest_tenth(depth) and mark.name == name)
+  }
 
   if @near(depth) is not none { return }
   mark = Bookmark { depth: nearest_tenth(depth), name }

@@ -57,7 +57,11 @@ pub fn presence(ring: Ring, depth: Depth) -> Presence {
   (depth - depth_of(ring) + one_ring).clamp(0, one_ring)
 }
 
-pub fn nearest_tenth(depth: Depth) -> Depth { (depth + 50) / 100 * 100 }
+pub fn nearest_tenth(depth: Depth) -> Depth {
+  claim result % 100 == 0 and (result - depth).abs() <= 50
+
+  (depth + 50) / 100 * 100
+}
 
 // The listener counts rings from 1, so the depths run from "1.0" to "8.0".
 pub fn depth_text(depth: Depth) -> Text {

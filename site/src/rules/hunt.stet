@@ -2,7 +2,7 @@
 // listener has to catch it as it goes by.
 import json { Json }
 import ./depth { Depth, cycle_ms, depth_of, nearest_ring, presence }
-import ./motif { Motif }
+import ./motif { Motif, notes_per_motif }
 import ./ring { Tick, ticks_per_cycle }
 
 // A motif can still be caught for this long after its last note, since the deepest lasts a second.
@@ -58,6 +58,15 @@ pub fn Hunt.sung_at(self, tick: Tick, depth: Depth) -> Motif? {
   claim every motif: Motif {
     if nearest_ring(depth) == motif.ring and motif.covers(tick) and motif.ring.has_beat_at(tick) {
       result == motif
+    }
+  }
+
+  // This counts those notes out, so that a slip in `covers` can't lose one.
+  claim every motif: Motif {
+    every beat in 1..=notes_per_motif {
+      if nearest_ring(depth) == motif.ring and tick == motif.start + beat * motif.ring.spacing {
+        result == motif
+      }
     }
   }
 

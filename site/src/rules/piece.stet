@@ -1,6 +1,6 @@
 // A piece grows inward from its gongs. Each ring repeats its parent's notes on their shared beats,
 // and puts one ornament in each gap between them.
-import ./ring { Ring, Tick, ring_count }
+import ./ring { Ring, Tick, ring_count, ticks_per_cycle }
 
 // A note is a number of steps up the five-note scale, from the pitch of the great gong.
 pub type Note = Int
@@ -27,6 +27,8 @@ spec fn is_nested(child: [Note], parent: [Note]) -> Bool {
 
 // The composer only chooses a side for each ornament, so no choice of theirs can break the nesting.
 pub fn Piece.new(gongs: [Note; 4], choose: fn(Gap) -> Side) -> Piece {
+  claim result.melody(:gong) == gongs
+
   var melodies: List<List<Note>> = [gongs.list()]
   for level in 1..ring_count {
     melodies.push(elaborate(melodies[level - 1], Ring.all[level], choose))
@@ -53,7 +55,20 @@ pub fn Piece.melody(self, ring: Ring) -> [Note] { @melodies[Int(ring)] }
 
 // The note that a ring struck last, at or before this tick.
 pub fn Piece.note_at(self, ring: Ring, tick: Tick) -> Note {
+  claim result == @melody(ring)[ring.beat_at(tick)]
+
   @melodies[Int(ring)][ring.beat_at(tick)]
+}
+
+// This is the nesting as it's heard. Between two of its parent's beats a ring has one ornament,
+// which is a step from the note that they both play next.
+pub proof fn ornaments_land(piece: Piece, parent: Ring, child: Ring, tick: Tick) {
+  require Int(child) == Int(parent) + 1
+  require child.has_beat_at(tick), not parent.has_beat_at(tick)
+
+  spec next = (tick + child.spacing) % ticks_per_cycle
+  claim parent.has_beat_at(next) and piece.note_at(child, next) == piece.note_at(parent, next)
+  claim (piece.note_at(child, tick) - piece.note_at(parent, next)).abs() == 1
 }
 
 // On its beats, a ring agrees with its child, which agrees with its own, and so on to the

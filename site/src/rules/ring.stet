@@ -31,7 +31,12 @@ claim every outer: Ring, inner: Ring, tick: Tick {
   if Int(outer) <= Int(inner) and outer.has_beat_at(tick) { inner.has_beat_at(tick) }
 }
 
-pub fn Ring.has_beat_at(self, tick: Tick) -> Bool { tick % @spacing == 0 }
+// A ring's beats are evenly spaced, starting at the great gong.
+pub fn Ring.has_beat_at(self, tick: Tick) -> Bool {
+  claim result == (@beat_at(tick) * @spacing == tick)
+
+  tick % @spacing == 0
+}
 
 // The ring's latest beat at this tick, counting from 0 at the great gong.
 pub fn Ring.beat_at(self, tick: Tick) -> Int {

@@ -13,6 +13,11 @@ pub fn strokes_at(piece: Piece, tick: Tick, depth: Depth) -> List<Stroke> {
       == (ring.has_beat_at(tick) and depth > depth_of(ring) - one_ring)
   }
 
+  // No ring is struck twice.
+  claim every later in 0..result.size {
+    every earlier in 0..later { result[earlier].ring != result[later].ring }
+  }
+
   claim every stroke in result { stroke.note == piece.note_at(stroke.ring, tick) }
   claim every stroke in result { stroke.presence > 0 }
 

@@ -25,6 +25,9 @@ pub table seating(ring: Ring) -> (F64, F64) {
 }
 
 pub fn tone_for(stroke: Stroke, depth: Depth, tuning: Tuning) -> Tone {
+  // It's played on the ring's own instrument, and its pitch depends on nothing but the note.
+  claim result.part == :struck(stroke.ring) and identical(result.ratio, tuning.ratio(stroke.note))
+
   ring = stroke.ring
   fade_in = F64(stroke.presence) / F64(one_ring)
   Tone {
