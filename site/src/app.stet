@@ -26,6 +26,7 @@ claim never uses Playhead.turn_by except [
   motifs.VisitButton,
 ]
 
+claim before keyboard.turn(_) { keyboard.shortcut_for returned some(:back | :forward) }
 claim never uses player.slip_by except [hands.slip]
 claim never uses Playhead.set_slip except [player.slip_by, player.keep_slip, player.let_go]
 claim never uses Playhead.advance except [player.catch_up]

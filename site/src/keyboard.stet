@@ -36,12 +36,16 @@ live ring_keys: List<Command<Shortcut>> =
 var listener = Listener()
 
 pub fn press(event: KeyEvent) {
-  if belongs_to_control(event) { return }
-  shortcut = @listener.press(event, @commands + @second_keys + @ring_keys) else return
+  shortcut = shortcut_for(event) else return
 
   // A held key would switch these on and off.
   if event.repeat and shortcut is :play | :bookmark | :try_catch { return }
   run(shortcut)
+}
+
+fn shortcut_for(event: KeyEvent) -> Shortcut? {
+  if belongs_to_control(event) { return none }
+  @listener.press(event, @commands + @second_keys + @ring_keys)
 }
 
 // Space presses the button that has the focus, and the arrows work a slider or a row of tabs.
