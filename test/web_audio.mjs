@@ -109,6 +109,27 @@ test("on a shared beat, every instrument comes out at the same moment and on the
   assertNear(Math.max(...onsets), Math.min(...onsets), 0.001, "the last instrument's start");
 });
 
+test("a ring swells as the listener zooms toward it, and rings on until its next beat", async () => {
+  const peaks = [];
+  for (const depth of [2_200, 2_400]) {
+    // This is the saron's first stroke alone. Its second is about half a second later.
+    const [left] = await site.inPage(async (depth) => {
+      listener.isHeard = (number) => number === 3;
+      await listener.slide("Depth", depth);
+      await listener.wait(3_000);
+      await listener.click("Play");
+      await listener.wait(100);
+      return listener.record();
+    }, depth);
+
+    const ending = peak(left.slice(0.45 * rate, 0.5 * rate)) / peak(left);
+    assert(ending > 0.25, `it has fallen to ${ending} of its peak`);
+    peaks.push(peak(left));
+  }
+
+  assertNear(peaks[1] / peaks[0], 2, 0.01, "the swell");
+});
+
 test("the great gong with every ring doesn't clip, and the volume turns it down", async () => {
   const peaks = [];
   for (const volume of [100, 50, 0]) {
