@@ -51,6 +51,17 @@ test "a bookmark that's removed, by either button, comes back with its name on U
   expect tab.value("Name for depth 3.0") == "Home"
 }
 
+test "Undo brings a name back, though its depth has been bookmarked again meanwhile" {
+  tab = open_page()
+  tab.click("Bookmark")
+  tab.click("Bookmarks 1")
+  tab.type("Name for depth 3.0", "Home")
+  tab.double_click("Bookmark")
+  expect tab.value("Name for depth 3.0") == "" and tab.is_visible("Removed “Home”")
+  tab.click("Undo")
+  expect tab.value("Name for depth 3.0") == "Home" and tab.is_visible("Bookmarks 1")
+}
+
 test "two tabs add to the same bookmarks, and Undo in one keeps the other's" {
   (first, second) = (open_page(), open_page())
   bookmark(first, "1000")
