@@ -23,6 +23,6 @@ pub action remove(mark: Bookmark) {
 
   @saved.change(it => it.remove(mark.depth))
   if await toasts.show_with_button("Removed “{mark.title()}”", "Undo") {
-    @saved.change(it => it.add(mark.depth, name: mark.name))
+    @saved.change(it => it.restore(mark))
   }
 }

@@ -42,6 +42,22 @@ pub fn Bookmarks.remove(edit self, depth: Depth) {
   @all.retain(mark => mark.depth != depth)
 }
 
+// Undoes a removal. The depth may have been bookmarked again since, and even given a newer name.
+pub fn Bookmarks.restore(edit self, removed: Bookmark) {
+  spec depth = nearest_tenth(removed.depth)
+  spec has_newer_name = (old @all).any(mark => mark.depth == depth and not mark.name.is_blank())
+  claim has_newer_name or @all.has(Bookmark { depth, name: removed.name })
+
+  // It costs her no other bookmark, and no name that she has typed.
+  claim every mark in old @all {
+    @all.has(mark) or (mark.depth == depth and mark.name.is_blank())
+  }
+
+  claim every mark in @all { (old @all).has(mark) or mark.depth == depth }
+
+  @add(removed.depth, name: removed.name)
+}
+
 pub fn Bookmarks.rename(edit self, depth: Depth, name: Str) {
   claim @all.size == old @all.size
   claim every i, mark in old @all {
