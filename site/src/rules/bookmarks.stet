@@ -56,6 +56,9 @@ pub fn Bookmarks.restore(edit self, removed: Bookmark) {
   claim every mark in @all { (old @all).has(mark) or mark.depth == depth }
 
   @add(removed.depth, name: removed.name)
+  if @near(removed.depth) is some(mark) and mark.name.is_blank() {
+    @rename(mark.depth, removed.name)
+  }
 }
 
 pub fn Bookmarks.rename(edit self, depth: Depth, name: Str) {
