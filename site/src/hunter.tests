@@ -31,6 +31,19 @@ test "the hints lead to the first motif, which the flute sings and she catches o
   expect tab.count(css(".calling")) == 0
 }
 
+// The stairs' first note is due at 5,344 ms.
+test "a motif whose first note is sung just after Pause can be caught" {
+  tab = open_page()
+  tab.click("Zoom in")
+  settle()
+  tab.click("Play")
+  wait(5250ms)
+  tab.click("Pause")
+  wait(300ms)
+  expect flute_pitches(Speaker.heard) == [1.32]
+  expect reply_to_catch(tab) == "Caught! The temple stairs. 6 to go."
+}
+
 test "a tap on the picture catches a motif too, and it's still caught after a reload" {
   tab = open_page()
   tab.click("Bonang, 64 beats")

@@ -57,6 +57,22 @@ test "through zooms and a pause, the slenthem's tune goes on with no note lost o
   expect tune == [1.0, 1.15, 1.32, 1.74, 1.51, 1.51, 1.74]
 }
 
+test "after Pause and a zoom right in, Play doesn't begin with a rest" {
+  tab = open_page()
+  tab.click("Gong, 4 beats")
+  settle()
+  tab.click("Play")
+  wait(1s)
+  tab.click("Pause")
+  tab.click("Gambang, 512 beats")
+  settle()
+  tab.click("Play")
+  wait(2s)
+
+  // Play was pressed four seconds after the great gong, and the gambang's beat is 141 ms.
+  expect 4_000.0 <= heard_from(Speaker.heard, :gambang)[0].ms - Speaker.heard[0].ms < 4_141.0
+}
+
 test "a browser with no sound says so, and the picture still plays" {
   Speaker.can_wake = false
   tab = open_page()
