@@ -1,4 +1,4 @@
-import test_tabs { role, wait }
+import test_tabs { BrowserTab, role, wait }
 import ./helpers { Ear, Heard, heard_from, open_page, settle, text_of }
 import ./rules/ring { Ring }
 
@@ -71,6 +71,33 @@ test "after Pause and a zoom right in, Play doesn't begin with a rest" {
 
   // Play was pressed four seconds after the great gong, and the gambang's beat is 141 ms.
   expect 4_000.0 <= heard_from(Speaker.heard, :gambang)[0].ms - Speaker.heard[0].ms < 4_141.0
+}
+
+// The dial says, for example, "Beat 5 of 16".
+fn beat_shown(tab: BrowserTab) -> Int {
+  text_of(tab, ".beat").words().list()[1].to_int() else panic("the dial has no beat")
+}
+
+test "however it's stopped, the beats that were heard are the ones that passed the needle" {
+  set_time_limit(3m)
+  stop = each("Pause", "Hear motif 1")
+  tab = open_page()
+  tab.click("Play")
+  tab.click("Pause")
+  for i, level in [0, 7, 1, 6, 7, 3, 5, 2, 4, 7] {
+    ring = Ring.all[level]
+    tab.press("{level + 1}")
+    settle()
+    before = beat_shown(tab)
+    Speaker.heard = []
+    tab.click("Play")
+    wait(Duration.from_ms(700 + 37 * i))
+    tab.click(stop)
+    wait(600ms)
+    passed = (beat_shown(tab) - before).floor_mod(ring.beats)
+    expect (i, heard_from(Speaker.heard, ring).size) == (i, passed)
+    if tab.is_visible("Pause") { tab.click("Pause") }
+  }
 }
 
 test "a browser with no sound says so, and the picture still plays" {
