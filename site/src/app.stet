@@ -30,6 +30,7 @@ claim before keyboard.turn(_) { keyboard.shortcut_for returned some(:back | :for
 claim never uses player.slip_by except [hands.slip]
 claim never uses Playhead.set_slip except [player.slip_by, player.keep_slip, player.let_go]
 claim never uses Playhead.advance except [player.catch_up]
+claim never uses Playhead.coast except [player.catch_up]
 claim never uses Playhead.take_cues except [player.catch_up]
 claim never uses Playhead.new
 

@@ -1,5 +1,5 @@
 import test_tabs { css, open_tab, wait }
-import ./helpers { Ear, degrees, from_middle, open_page, settle, text_of }
+import ./helpers { Ear, degrees, from_middle, open_page, pause, settle, text_of }
 
 with test_tabs, Speaker = Ear {}
 
@@ -18,8 +18,8 @@ test "the cycle takes as long as the dial says, and waits while it's paused" {
   expect text_of(tab, ".dial span")
     == "low, mellow keys | Depth 3.0 | Beat 1 of 16 | 14 seconds a cycle"
   tab.click("Play")
-  wait(3600ms)
-  tab.click("Pause")
+  wait(3450ms)
+  pause(tab)
   wait(5s)
   expect text_of(tab, ".beat") == "Beat 5 of 16" and degrees(tab).is_near(92.6, 1.5)
   tab.click("Play")
@@ -31,8 +31,8 @@ test "each ring doubles the beats and stretches the cycle, and the place stays t
   set_time_limit(2m)
   tab = open_page()
   tab.click("Play")
-  wait(4s)
-  tab.click("Pause")
+  wait(3850ms)
+  pause(tab)
   place = degrees(tab)
   for (ring, beat, seconds) in [
     ("Gong, 4 beats", "2 of 4", 9),

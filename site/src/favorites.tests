@@ -1,5 +1,5 @@
 import test_tabs { BrowserTab, css, wait }
-import ./helpers { Ear, degrees, open_page, settle, text_of }
+import ./helpers { Ear, degrees, open_page, pause, settle, text_of }
 import ./sound/speaker { Speaker }
 
 with test_tabs, Speaker = Ear {}
@@ -30,7 +30,7 @@ test "going to a bookmark changes the depth, and not the place" {
   tab.click("Gong, 4 beats")
   tab.click("Play")
   wait(2s)
-  tab.click("Pause")
+  pause(tab)
   place = degrees(tab)
   expect tab.attribute("Bookmark", "aria-pressed") == "false"
   tab.click("Bookmarks 1")

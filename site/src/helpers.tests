@@ -46,6 +46,12 @@ pub fn open_page_having_caught(motifs: Str) -> BrowserTab {
 // A zoom has always settled after this.
 pub fn settle() { wait(3s) }
 
+// The music and the ring run on for 150 ms after Pause.
+pub fn pause(tab: BrowserTab) {
+  tab.click("Pause")
+  wait(200ms)
+}
+
 pub fn text_of(tab: BrowserTab, selector: Str) -> Text { tab.texts(css(selector)).join(" | ") }
 
 // A point of the picture, as an offset from its middle. At the opening depth, that's the gong's

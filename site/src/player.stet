@@ -33,7 +33,7 @@ var opened_at = Clock.monotonic()
 var caught_up_ms = 0
 
 pub live is_sounding = @is_playing or @is_held
-live is_moving = @is_playing or @playhead.depth != @playhead.goal
+live is_moving = @is_playing or @playhead.is_behind_cues() or @playhead.depth != @playhead.goal
 
 pub fn toggle() {
   if @is_playing { pause() } else { play() }
@@ -154,9 +154,13 @@ pub fn catch_up() {
   elapsed = (now - @caught_up_ms).clamp(0, notice_ms)
   @caught_up_ms = now
   @playhead.glide(elapsed)
-  if @is_held or preview.running or not @is_playing { return }
-  @playhead.advance(elapsed)
-  strike_cues(@playhead.take_cues(now * 1000))
+  if @is_held { return }
+  if @is_playing and not preview.running {
+    @playhead.advance(elapsed)
+    strike_cues(@playhead.take_cues(now * 1000))
+  } else {
+    @playhead.coast(elapsed)
+  }
 }
 
 fn strike_cues(cues: [Cue]) {

@@ -1,6 +1,6 @@
 // Every way of zooming, tried from the middle of the cycle. Add any new one to `Way`.
 import test_tabs { BrowserTab, css, wait }
-import ./helpers { Ear, degrees, heard_from, open_page, slide, text_of, touch }
+import ./helpers { Ear, degrees, heard_from, open_page, pause, slide, text_of, touch }
 import ./rules/score { score }
 import ./sound/speaker { Speaker }
 import ./sound/tuning { Tuning }
@@ -73,9 +73,9 @@ fn open_playing() -> BrowserTab {
 test "while it's paused, no way of zooming moves the place or makes a sound" {
   set_time_limit(3m)
   tab = open_playing()
-  tab.click("Pause")
+  pause(tab)
   (place, heard) = (degrees(tab), Speaker.heard.size)
-  expect place.is_near(40.0, 0.1)
+  expect place.is_near(41.5, 0.1)
   for way in Way.all {
     zoom(tab, way)
     wait(500ms)

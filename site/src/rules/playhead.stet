@@ -32,7 +32,7 @@ pub type Playhead {
   pub readonly goal: Depth,
 }
   // These hold for any method that's added later. app.stet says who may call the exceptions.
-  claim every method except [advance, turn_by] { @position == old @position }
+  claim every method except [advance, coast, turn_by] { @position == old @position }
   claim every method except [set_slip] { @slip == old @slip }
   claim every method except [take_cues, turn_by] {
     @next_cue == old @next_cue and @free_at_us == old @free_at_us
@@ -82,6 +82,27 @@ pub fn Playhead.advance(edit self, ms: StepMs) {
   claim if ms > 0 { 0 < @position - old @position < cycle_length / 50 }
 
   @position += @distance_in(ms)
+}
+
+// Whether a tick has been cued that the playhead is still to reach.
+pub fn Playhead.is_behind_cues(self) -> Bool {
+  claim result == (@position < (@next_cue - 1) * tick_length)
+
+  @position < @last_cued()
+}
+
+// A cue can't be taken back, so when the music stops, the ring runs on to the last one.
+pub fn Playhead.coast(edit self, ms: StepMs) {
+  claim identical(self, Playhead { ..old self, position: @position })
+
+  // It gets there, and passes nothing that hasn't been cued.
+  claim if ms > 0 and (old self).is_behind_cues() {
+    old @position < @position <= (@next_cue - 1) * tick_length
+  } else {
+    @position == old @position
+  }
+
+  if @is_behind_cues() { @position = min(@position + @distance_in(ms), @last_cued()) }
 }
 
 // Turns the ring by hand, forward or back. What it passes over isn't cued, and what comes next
@@ -170,5 +191,7 @@ proof fn beyond_the_horizon(ahead: Int, cycle: Int) {
     ahead * (cycle * 1000) / cycle_length >= notice_ms * 1000
   }
 }
+
+fn Playhead.last_cued(self) -> Int { (@next_cue - 1) * tick_length }
 
 fn Playhead.distance_in(self, ms: StepMs) -> Int { ms * cycle_length / cycle_ms(@depth) }

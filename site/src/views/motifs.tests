@@ -25,12 +25,13 @@ test "a preview plays the tune alone while the piece waits, and another cuts it 
   tab.click("Play")
   wait(1s)
   tab.click("Hear motif 1")
+  wait(200ms)
   place = degrees(tab)
-  wait(400ms)
+  wait(200ms)
   tab.click("Hear motif 3")
   wait(2300ms)
   expect flute_pitches(Speaker.heard) == [1.32, 1.51] + frog
-  expect degrees(tab).is_near(place, 1.1)
+  expect degrees(tab) == place
   wait(1500ms)
   expect (degrees(tab) - place).is_near(36.0, 3.0) and tab.is_visible("Motifs 0/7")
 }

@@ -1,5 +1,5 @@
 import test_tabs { BrowserTab, TestColor, css, wait }
-import ../helpers { Ear, open_page, open_page_having_caught, settle }
+import ../helpers { Ear, open_page, open_page_having_caught, pause, settle }
 import ../sound/speaker { Speaker }
 
 with test_tabs, Speaker = Ear {}
@@ -39,8 +39,8 @@ test "the great gong's 6 has a dot under it, and the 6 an octave up has none" {
 test "the ring turns toward the needle as it plays" {
   tab = open_page()
   tab.click("Play")
-  wait(875ms)
-  tab.click("Pause")
+  wait(730ms)  // So it runs on to the second beat, at 875 ms, and no further.
+  pause(tab)
   wait(1s)
   expect [180.0, 202.5, 247.5].map(degrees => bead_at(tab, degrees))
     == ["slenthem", "kempul", "gong"]
