@@ -63,6 +63,16 @@ test "a pinch keeps the place, though one finger slips before it and one after" 
   expect tab.is_visible("Play")
 }
 
+test "a pinch keeps the place, though one finger lands just off the picture" {
+  tab = open_page()
+  touch(tab, 1, 100.0, 100.0)
+  tab.finger_down(css(".transport"), 300.0, 3.0, finger: 2)
+  slide(tab, 1, 200.0, -50.0)
+  tab.finger_up(finger: 2)
+  tab.finger_up(finger: 1)
+  expect degrees(tab) == 0.0 and Speaker.heard.is_empty()
+}
+
 // The slenthem's second beat is due at 875 ms. These slips pull it past the needle before it's cued
 // and after, or back again once it has sounded. The music waits until the second finger lands.
 test "a pinch while it plays strikes each beat once, though its first finger slips" {
