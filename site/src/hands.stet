@@ -84,7 +84,10 @@ fn tap() {
   }
 }
 
+// The browser or the system has taken the finger for a gesture of its own, which may be a zoom.
 pub fn cancel(event: PointerEvent) {
+  claim never uses Playhead.turn_by
+
   @pointers.cancel(event)
   if @pointers.count() == 0 { rest() }
 }

@@ -83,6 +83,38 @@ test "while it's paused, no way of zooming moves the place or makes a sound" {
   }
 }
 
+type Landing = first | second | after_a_slip
+
+fn touch_elsewhere(tab: BrowserTab, selector: Str) {
+  tab.finger_down(css(selector), 100.0, 3.0, finger: 2)
+}
+
+test "two fingers never turn the ring, wherever the other lands and however they leave" {
+  set_time_limit(3m)
+  tab = open_page()
+  wait(1s)
+  for selector in ["canvas", ".transport", "aside"] {
+    for landing in Landing.all {
+      for is_interrupted in [false, true] {
+        if landing == :first { touch_elsewhere(tab, selector) }
+        touch(tab, 1, 100.0, 100.0)
+        if landing == :after_a_slip { slide(tab, 1, 120.0, 80.0) }
+        if landing != :first { touch_elsewhere(tab, selector) }
+        slide(tab, 1, 200.0, -50.0)
+        wait(300ms)
+        if is_interrupted {
+          tab.cancel_touch()
+        } else {
+          tab.finger_up(finger: 2)
+          tab.finger_up(finger: 1)
+        }
+
+        expect (selector, landing, degrees(tab), Speaker.heard.size) == (selector, landing, 0.0, 0)
+      }
+    }
+  }
+}
+
 test "while it plays, no way of zooming makes the hand jump, or loses or repeats a note" {
   set_time_limit(3m)
   tab = open_playing()
