@@ -35,7 +35,11 @@ claim never uses Playhead.take_cues except [player.catch_up]
 claim never uses Playhead.new
 
 view Page() {
-  <main class="page dark" on.keydown={keyboard.press(event)}>
+  <main
+    class="page dark"
+    on.keydown={keyboard.press(event)}
+    on.pointerdown={hands.press_anywhere(event)}
+  >
     <div class="scene">
       <Stage/>
       <header>

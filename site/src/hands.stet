@@ -1,5 +1,6 @@
 // What the pointer and the wheel do to the picture. A drag turns it, and a pinch or the wheel
 // zooms.
+import browser
 import extra/gestures { Motion, Pointers }
 import ./hunter
 import ./picture/camera { Camera, Point }
@@ -29,7 +30,22 @@ pub fn press(event: PointerEvent) {
 
   if event.button != 0 { return }
   @pointers.press(event)
-  if @pointers.count() < 2 { return }
+  if @pointers.count() >= 2 { start_pinch() }
+}
+
+// One finger of a pinch may miss the picture. That pinch can't zoom, but it mustn't turn the ring.
+pub fn press_anywhere(event: PointerEvent) {
+  claim never uses Playhead.turn_by
+
+  if @pointers.count() > 0 and @gesture != :dragging and is_second_finger(event) { start_pinch() }
+}
+
+fn is_second_finger(event: PointerEvent) -> Bool {
+  pointer = browser.event_of(event.handle)?.as<browser.PointerEvent>() else return false
+  event.touch and not pointer.is_primary
+}
+
+fn start_pinch() {
   player.let_go()
   @gesture = :pinching
 }
@@ -72,7 +88,11 @@ fn drag(distance: Int) { player.turn_by(distance) }
 
 pub fn lift(event: PointerEvent) {
   is_tap = @pointers.lift(event)
-  if @pointers.count() == 0 { rest() }
+  if @pointers.count() == 0 {
+    keep_slip()
+    rest()
+  }
+
   if is_tap { tap() }
 }
 
@@ -115,8 +135,8 @@ task rest_on_blur {
   }
 }
 
+// A slip that hasn't been kept springs back.
 fn rest() {
-  keep_slip()
   @pointers = Pointers()
   @gesture = :resting
   player.let_go()

@@ -117,6 +117,18 @@ test "a finger's drag is heard once it can't be a pinch, and a later pinch keeps
   expect text_of(tab, ".depth") == "Depth 4.0" and degrees(tab) == 95.7
 }
 
+test "a finger's drag goes on while another finger presses a control" {
+  tab = open_page()
+  touch(tab, 1, 200.0, 20.0)
+  slide(tab, 1, 0.0, -200.0)
+  wait(300ms)
+  tab.finger_down(css(".catch"), 20.0, 20.0, finger: 2)
+  tab.finger_up(finger: 2)
+  slide(tab, 1, -200.0, 0.0)
+  tab.finger_up(finger: 1)
+  expect degrees(tab) == 185.7
+}
+
 test "a finger's short drag is heard when it lifts, and the music starts from there" {
   tab = open_page()
   wait(1s)
