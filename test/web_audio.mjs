@@ -200,3 +200,17 @@ test("when the audio clock stalls, no beat overtakes another, and they come back
 
   assertNear(beats.at(-1) - beats.at(-2), 72 / 512, 0.001, "the last beat");
 });
+
+test("beads that a finger plucks before sound is allowed don't sound when Play is pressed", async () => {
+  const strokes = await site.inPage(async () => {
+    listener.startupMs = 50;
+    await listener.dragFinger(88);
+    await listener.wait(5_000);
+    await listener.click("Play");
+    await listener.wait(500);
+    return listener.strokes;
+  });
+
+  // The finger stopped just short of the second gong, which three rings strike on note 3.
+  assert.deepEqual(strokes.filter((it) => it.heardMs > 6_000).map(noteOf), [3, 3, 3]);
+});

@@ -5,6 +5,11 @@
   const timers = new Map();
   let nowMs = 0, lastTimer = 0, context;
 
+  // As in a browser, sound may only start in a press, and a finger's press counts when it lifts.
+  let pressedMs = -Infinity;
+  const isInPress = () => nowMs - pressedMs < 1_000;
+  Object.defineProperty(navigator.userActivation, "isActive", { get: isInPress });
+
   performance.now = () => nowMs;
   window.requestAnimationFrame = () => 0;
   window.clearTimeout = (id) => timers.delete(id);
@@ -16,13 +21,32 @@
   window.AudioContext = class extends OfflineAudioContext {
     playedMs = 0;
     stalledUntilMs = 0;
+    suspendedUntilMs = Infinity;
+    onRunning = [];
 
     constructor() {
       super(2, listener.seconds * rate, rate);
       context = this;
+      this.resume();
     }
 
-    get state() { return "running"; }
+    get state() { return nowMs < this.suspendedUntilMs ? "suspended" : "running"; }
+
+    resume() {
+      const startMs = isInPress() ? nowMs + listener.startupMs : Infinity;
+      this.suspendedUntilMs = Math.min(this.suspendedUntilMs, startMs);
+      return new Promise((resolve) => this.onRunning.push(resolve));
+    }
+
+    // Plays for a millisecond.
+    step() {
+      if (this.state !== "running") return;
+      for (const resolve of this.onRunning.splice(0)) resolve();
+      if (nowMs > this.stalledUntilMs) this.playedMs += 1;
+      for (const stroke of unheard) {
+        if (1000 * stroke.at <= this.playedMs && unheard.delete(stroke)) stroke.heardMs = nowMs;
+      }
+    }
 
     // As on a sound card, the clock moves a block of samples at a time.
     get currentTime() { return Math.floor(this.playedMs * rate / 1000 / 256) * 256 / rate; }
@@ -32,7 +56,7 @@
   const samples = [];
   const realStart = AudioBufferSourceNode.prototype.start;
   const realStop = AudioBufferSourceNode.prototype.stop;
-  const muted = new WeakSet();
+  const muted = new WeakSet(), unheard = new Set();
 
   AudioBufferSourceNode.prototype.start = function (at = 0, ...rest) {
     if (!samples.includes(this.buffer)) samples.push(this.buffer);
@@ -40,11 +64,13 @@
       instrument: samples.indexOf(this.buffer),
       at: Math.max(at, context.currentTime),
       ratio: this.playbackRate.value * 2 ** (this.detune.value / 1200),
+      askedMs: nowMs,
     };
 
     if (listener.isHeard(listener.strokes.length)) realStart.call(this, at, ...rest);
     else muted.add(this);
     listener.strokes.push(stroke);
+    unheard.add(stroke);
   };
 
   AudioBufferSourceNode.prototype.stop = function (at) {
@@ -73,13 +99,17 @@
     seconds: 1,
     isHeard: () => true,
 
-    // All that the page has asked Web Audio to play. Times are in seconds from the first press.
+    // How long the sound card takes to start.
+    startupMs: 0,
+
+    // All that the page has asked Web Audio to play. `at` is in seconds on the audio clock, while
+    // `askedMs` and `heardMs` are on the page's.
     strokes: [],
 
     async wait(ms) {
       for (let i = 0; i < ms; i++) {
         nowMs += 1;
-        if (context && nowMs > context.stalledUntilMs) context.playedMs += 1;
+        context?.step();
         for (const [id, timer] of [...timers]) {
           if (timer.dueMs > nowMs || !timers.delete(id)) continue;
           timer.run();
@@ -92,6 +122,7 @@
     stallAudio(ms) { context.stalledUntilMs = nowMs + ms; },
 
     async click(name) {
+      pressedMs = nowMs;
       (await control(name)).click();
       await settle();
     },
@@ -105,6 +136,30 @@
     async send(event) {
       document.querySelector("canvas").dispatchEvent(event);
       await settle();
+    },
+
+    // Turns the ring with a finger, from the needle back through this many degrees, in a second.
+    async dragFinger(degrees) {
+      await settle();
+      const canvas = document.querySelector("canvas"), box = canvas.getBoundingClientRect();
+      const touch = (type, share) => listener.send(new PointerEvent(type, {
+        bubbles: true,
+        pointerId: 1,
+        pointerType: "touch",
+        isPrimary: true,
+        buttons: type === "pointerup" ? 0 : 1,
+        clientX: box.x + box.width / 2 - 100 * Math.sin(share * degrees * Math.PI / 180),
+        clientY: box.y + box.height / 2 - 100 * Math.cos(share * degrees * Math.PI / 180),
+      }));
+
+      await touch("pointerdown", 0);
+      for (let step = 1; step <= 20; step++) {
+        await listener.wait(50);
+        await touch("pointermove", step / 20);
+      }
+
+      pressedMs = nowMs;
+      await touch("pointerup", 1);
     },
 
     // What would have come out of the left and right loudspeakers.
