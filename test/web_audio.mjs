@@ -214,3 +214,46 @@ test("beads that a finger plucks before sound is allowed don't sound when Play i
   // The finger stopped just short of the second gong, which three rings strike on note 3.
   assert.deepEqual(strokes.filter((it) => it.heardMs > 6_000).map(noteOf), [3, 3, 3]);
 });
+
+// Each session is a string of steps, and ends by pressing Play at the place where it has got to.
+test("however the sound was held up, no beat is heard long after its time, and Play's first is heard", async () => {
+  const sessions = ["", "drag", "drag drag", "nudge", "play call", "play hang", "drag play hang call"];
+  for (const startupMs of [0, 50, 300]) {
+    for (const session of sessions) {
+      const { strokes, playedMs } = await site.inPage(async (session, startupMs) => {
+        listener.startupMs = startupMs;
+        const steps = {
+          drag: () => listener.dragFinger(100),
+          nudge: () => listener.dragFinger(25),
+          play: () => listener.click("Play"),
+          call: () => listener.suspendAudio(1_500),
+          hang: () => listener.suspendAudio(Infinity),
+        };
+
+        for (const step of session.split(" ").filter(Boolean)) {
+          await steps[step]();
+          await listener.wait(2_000);
+        }
+
+        if (session.includes("play")) await listener.click("Pause");
+        await listener.click("Gambang, 512 beats");
+        await listener.wait(3_000);
+        await listener.click("Play");
+        const playedMs = performance.now();
+        await listener.wait(1_000);
+        await listener.click("Pause");
+        await listener.wait(1_000);
+        return { strokes: listener.strokes, playedMs };
+      }, session, startupMs);
+
+      // A beat is cued up to 150 ms ahead, and the two clocks may be 60 ms apart.
+      const where = `after "${session}", with ${startupMs} ms to start`;
+      for (const { askedMs, heardMs } of strokes) {
+        assert(heardMs - askedMs <= startupMs + 210, `a beat waited ${heardMs - askedMs} ms ${where}`);
+      }
+
+      // The gambang's next beat is within 141 ms, and so it's cued at once.
+      assert(strokes.some((it) => it.askedMs === playedMs), `the first beat was dropped ${where}`);
+    }
+  }
+});

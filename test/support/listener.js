@@ -121,6 +121,9 @@
     // The audio clock stands still while the page's goes on, as when headphones are connecting.
     stallAudio(ms) { context.stalledUntilMs = nowMs + ms; },
 
+    // The system takes the sound away, as for a phone call.
+    suspendAudio(ms) { context.suspendedUntilMs = nowMs + ms; },
+
     async click(name) {
       pressedMs = nowMs;
       (await control(name)).click();
