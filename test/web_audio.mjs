@@ -215,6 +215,17 @@ test("beads that a finger plucks before sound is allowed don't sound when Play i
   assert.deepEqual(strokes.filter((it) => it.heardMs > 6_000).map(noteOf), [3, 3, 3]);
 });
 
+test("a first drag that's too short to sound until it lifts is heard then", async () => {
+  const strokes = await site.inPage(async () => {
+    listener.startupMs = 50;
+    await listener.dragFinger(25);
+    await listener.wait(200);
+    return listener.strokes;
+  });
+
+  assert.deepEqual(strokes.filter((it) => it.heardMs).map(noteOf), [1]);
+});
+
 // Each session is a string of steps, and ends by pressing Play at the place where it has got to.
 test("however the sound was held up, no beat is heard long after its time, and Play's first is heard", async () => {
   const sessions = ["", "drag", "drag drag", "nudge", "play call", "play hang", "drag play hang call"];

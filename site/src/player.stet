@@ -105,6 +105,9 @@ pub fn turn_by(distance: Int) {
 fn pluck(tick: Tick) {
   if @caught_up_ms - @plucked_ms < 70 { return }
   @plucked_ms = @caught_up_ms
+
+  // If this is a finger that has just lifted, it may be the first chance to start the sound.
+  wake_speaker()
   strike(tick, @caught_up_ms * 1000)
 }
 

@@ -16,7 +16,11 @@ var hall: Hall? = none
 var master_gain = 1.0
 
 var audio_clock = AudioClock()
-var beats_while_suspended = 0
+
+// A context that has been asked to start in a click or a key press will soon be running. These say
+// whether that's under way, and how many beats it has been given meanwhile.
+var is_starting = false
+var early_beats = 0
 
 pub data WebAudio {}
 
@@ -38,15 +42,12 @@ fn open_hall() -> Bool {
 fn strike_all(tones: [Tone], now_us: Int, due_us: Int) {
   room = @hall else return
 
-  // A suspended context keeps its strokes, and would sound them all at once when it resumed. It's
-  // still given the first two, since a new context takes a moment to start.
-  @beats_while_suspended = if room.context.state == :running {
-    0
-  } else {
-    @beats_while_suspended + 1
+  // A suspended context keeps its strokes, and would sound them all at once when it resumed. One
+  // that's about to start is still given two, so that the great gong isn't lost.
+  if room.context.state != :running {
+    if not @is_starting or @early_beats == 2 { return }
+    @early_beats += 1
   }
-
-  if @beats_while_suspended > 2 { return }
 
   audio_now_us = (room.context.current_time * 1e6).round().to_int_clamped()
   start_us = @audio_clock.start_for(due_us, now_us, audio_now_us)
@@ -73,7 +74,11 @@ fn fade_to(volume: F64) {
 action resume(context: AudioContext) {
   restart if running
 
+  navigator = window.navigator
+  @is_starting = not navigator.supports("userActivation") or navigator.user_activation.is_active
   await context.resume() catch _ {}
+  @is_starting = false
+  @early_beats = 0
 }
 
 // The instruments are heard directly and as an echo. A limiter keeps the great gong, with every
