@@ -153,6 +153,10 @@ task follow_clock {
 // Brings the playhead up to the present. That's also done before each frame, so that the picture
 // moves smoothly, and before each change, so that the change starts from now.
 pub fn catch_up() {
+  // No cue is lost or changed on its way to being struck.
+  claim after Playhead.take_cues(_, _) returned cues { strike_cues(cues) called }
+  claim strike_cues.calls.size == Playhead.take_cues.calls.size
+
   now = clock_ms()
   elapsed = (now - @caught_up_ms).clamp(0, notice_ms)
   @caught_up_ms = now
@@ -177,6 +181,9 @@ fn strike(tick: Tick, due_us: Int) {
   // All that shares a tick goes to the speaker in one call, for the moment that it was cued.
   claim Speaker.play.calls.size <= 1
   claim before Speaker.play(_, _, at_us) { at_us == due_us }
+  claim strokes_at.calls.size == 1
+  claim before strokes_at(_, at_tick, _) { at_tick == tick }
+  claim after strokes_at(_, _, _) returned strokes { strokes.is_empty() or Speaker.play called }
 
   depth = @playhead.depth
   var tones = strokes_at(score, tick, depth).map(stroke => tone_for(stroke, depth, settings.tuning))

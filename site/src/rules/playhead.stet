@@ -31,6 +31,9 @@ pub type Playhead {
   pub readonly depth: Depth,
   pub readonly goal: Depth,
 }
+  // The sound is never far ahead of the picture, so Pause and a zoom are soon heard.
+  claim (@next_cue - 1) * tick_length - @position < cycle_length / 50
+
   // These hold for any method that's added later. app.stet says who may call the exceptions.
   claim every method except [advance, coast, turn_by] { @position == old @position }
   claim every method except [set_slip] { @slip == old @slip }

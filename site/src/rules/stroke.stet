@@ -1,5 +1,5 @@
 // What's struck at each tick.
-import ./depth { Depth, Presence, depth_of, one_ring, presence }
+import ./depth { Depth, Presence, deepest, depth_of, one_ring, presence }
 import ./piece { Note, Piece, agrees_with_innermost }
 import ./ring { Ring, Tick, ring_count }
 
@@ -23,6 +23,12 @@ pub fn strokes_at(piece: Piece, tick: Tick, depth: Depth) -> List<Stroke> {
 
   // All the way out, only the deep gongs are left.
   claim if depth == 0 { result.all(stroke => stroke.ring == :gong) }
+
+  // The four gongs are struck at every depth, and all the way in, no ring is left out.
+  claim if tick % 128 == 0 { result.any(stroke => stroke.ring == :gong) }
+  claim every ring: Ring {
+    if depth == deepest and ring.has_beat_at(tick) { result.any(stroke => stroke.ring == ring) }
+  }
 
   // Rings that share a beat never clash, however far apart they are.
   claim every a in result, b in result { a.note == b.note }
