@@ -11,16 +11,37 @@ rings, from four deep gongs to a xylophone's 512 beats, and the page synthesizes
 
 It's written in Stet, whose pages are experimental. It has only been tried in Chromium.
 
+## Open questions
+
+The spec doesn't settle these. Each says what the page does now, and what it could do instead.
+
+- **Should Undo reach further back?** Only the latest removal of a bookmark can be undone, for ten
+  seconds, so a second removal loses the first one's name. Each could have its own offer, but they'd
+  pile up over the page.
+- **Should a click that wobbles count as a drag?** It does, and a drag that starts within 150 ms of a
+  beat can strike that beat twice. Very short drags could spring back, as a pinch's slip does.
+- **When is it too late to be a pinch?** A second finger that lands after 48 pixels and a quarter of a
+  second keeps the turn. Springing back would also undo a real drag that goes on into a pinch.
+- **Should beats be dropped when the audio clock stalls?** None is, so after a stall of three seconds
+  in the deepest ring, 25 come out in half a second. Dropping them would leave a hole in the tune.
+- **Should the keys play the music box?** The arrows turn the ring in silence, by a 32nd of the cycle.
+  Only a drag can sound one bead at a time. The arrows could step by a beat, and sound it.
+
 ## Using it
 
 - **Play,** and then **scroll or pinch** to zoom. The slider, the rings' names and the keys 1 to 8
   zoom too, and you can stop between two rings.
+- **Pause** can't take back a beat that has been cued, so the music and the ring run on for about
+  150 ms. Play goes on from there. It's the same when the piece waits for a motif's preview.
 - **Drag** to turn the ring by hand, which plays it like a music box. A finger might be the first of
   a pinch, so its drag is silent until it has gone 48 pixels and lasted a quarter of a second, or
-  lifts. If a second finger lands before then, the ring springs back. After that, the turn is kept.
+  lifts. If a second finger lands before then, anywhere on the page, or the touch is interrupted, the
+  ring springs back. After that, the turn is kept. A pinch needs both fingers on the picture to zoom.
 - **Hunt** for the seven motifs. Fireflies mark where one hides, and a flute sings it at its own
-  depth. Press Catch, or tap the picture, while it plays or within about two seconds. A miss gives a hint.
-- **Bookmark** a depth that you like, and name it.
+  depth. Press Catch, or tap the picture, while it plays or within about two seconds. If Catch misses,
+  it gives a hint.
+- **Bookmark** a depth that you like, and name it. Undo brings a removed one back with its name, unless
+  you've given that depth another since.
 
 Your catches, bookmarks, tuning and volume are kept in the browser. The About tab explains the picture
 and lists the keys.
@@ -39,21 +60,26 @@ and lists the keys.
 - **Zooming never loses your place.** The playhead's zoom changes the depth and nothing else, and its
   place and beat are a share of the cycle, which is the same at every depth. In the whole page, only
   the code for a drag, the two arrow keys and Visit can turn the ring, and only the player's clock can
-  play it on. Telling a pinch from a drag is only tested, and so is that the player never swaps its
-  playhead for the opening one or an earlier copy.
+  play it on. A touch that's canceled can't turn it. Telling a pinch from a drag is only tested, and so
+  is that the player never swaps its playhead for the opening one or an earlier copy.
 - **Unless you turn the ring, beats are cued in order, with none skipped or repeated.** Each is due
   when the playhead will reach it at the present tempo, but never in the past, and always after the one
   before. So in a quick zoom out, a beat may wait its turn. Each cue is struck once, for its own
   moment, and a beat that's due after all the others gets a later start on the audio clock, even if
   that clock stalls. That a beat never waits more than 150 ms from its cue is only tested.
+- **The sound is never a fiftieth of the cycle ahead of the playhead.** When the playhead runs on after
+  a stop, it moves toward the last cued beat and never past it. That the player has it run on, so that
+  the beats that you hear are the ones that pass the needle, is only tested.
 - **Zooming in stretches the beat,** by however little you zoom, and yet each ring at its own depth is
-  quicker than those above were at theirs. **All the way out, only the gongs are struck.**
-- **The flute is fair.** In a motif's own ring it has a note for each of the motif's eight beats, and a
-  motif that it's singing can be caught, if it hasn't been. Catching one never loses another, or counts
-  twice. The two seconds of grace, and the hints, are only tested.
+  quicker than those above were at theirs. **All the way out, only the gongs are struck,** and all the
+  way in, every ring is.
+- **The flute is fair.** In a motif's own ring it has a note for each of the motif's eight beats.
+  Wherever it has a note for a hidden motif, that motif can be caught at that beat and depth. Catching
+  one never loses another, or counts twice. The two seconds of grace, and the hints, are only tested.
 - **Bookmarks stay in order,** with at most one at a depth. Adding, naming or removing one leaves the
-  others as they were. When the hunt or the bookmarks are read from the browser's storage, their order
-  and repeats are checked at run time, and a damaged record starts afresh.
+  others as they were, and restoring one brings its name back without replacing a newer name. When the
+  hunt or the bookmarks are read from the browser's storage, their order and repeats are checked at run
+  time, and a damaged record starts afresh.
 
 The claims are in site/src/rules, sound/, player.stet, hands.stet and app.stet. Those about the page's
 own calls assume Stet's model of a page, which is experimental.
@@ -61,23 +87,23 @@ own calls assume Stet's model of a page, which is experimental.
 ### Only tested
 
 - The page gives those functions the right values, and shows and saves their answers. Page tests listen
-  in at the speaker's port. They try every way of zooming, paused and playing, and pinches whose first
-  finger slips across a beat.
+  in at the speaker's port. They try every way of zooming, paused and playing, pinches whose first
+  finger slips across a beat, and pinches with a finger off the picture.
 - Web Audio plays what it's given. test/web_audio.mjs runs the built page in Chromium, on a stopped
   clock. It checks the moment and the pitch of each stroke in a whole cycle, a pinch on a trackpad, and
   stalls of the audio clock. It also renders the sound, to check that all eight instruments start within
   a millisecond and on the right note, that a ring fades in, and that the great gong doesn't clip.
+- While the browser has its audio suspended, beats are dropped, so that they don't all sound at once
+  afterward. Only the first two after a click or a key press wait for it to start. The script checks
+  that against a stand-in for the browser's rules.
 - The picture, the dial, the hints and the lists show what they should, and fit a phone.
 - Each motif is where its card says, and nowhere else in its ring. All seven can be caught.
 - The instruments are in tune, and their samples neither clip nor click.
 
 ### Not checked
 
-No test uses a real sound card or a real finger, and nobody has judged the sound by ear. While the
-browser has its audio suspended, beats are dropped, so that they don't all sound at once afterward.
-
-A beat that has been cued can't be taken back, so the music runs on for 150 ms after Pause, and Play
-doesn't repeat those beats. If you zoom far in meanwhile, they're a rest of up to about a second.
+No test uses a real sound card or a real finger, and nobody has judged the sound by ear. A browser
+allows no sound until a finger has lifted, so a drag is silent if it's your first touch of the page.
 
 ## The code
 
