@@ -67,8 +67,8 @@ and lists the keys.
   before. So in a quick zoom out, a beat may wait its turn. Each cue is struck once, for its own
   moment, and a beat that's due after all the others gets a later start on the audio clock, even if
   that clock stalls. That a beat never waits more than 150 ms from its cue is only tested.
-- **The sound is never a fiftieth of the cycle ahead of the playhead.** When the playhead runs on after
-  a stop, it moves toward the last cued beat and never past it. That the player has it run on, so that
+- **No beat is cued as much as a fiftieth of the cycle ahead.** When the playhead runs on after a
+  stop, it moves toward the last cued beat and never past it. That the player has it run on, so that
   the beats that you hear are the ones that pass the needle, is only tested.
 - **Zooming in stretches the beat,** by however little you zoom, and yet each ring at its own depth is
   quicker than those above were at theirs. **All the way out, only the gongs are struck,** and all the
