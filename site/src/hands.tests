@@ -1,13 +1,8 @@
-import test_tabs { BrowserTab, css, wait }
-import ./helpers { Ear, degrees, from_middle, heard_from, open_page, settle, slide, text_of, touch }
+import test_tabs { css, wait }
+import ./helpers { Ear, degrees, heard_from, open_page, point, settle, slide, text_of, touch }
 import ./sound/speaker { Speaker }
 
 with test_tabs, Speaker = Ear {}
-
-fn point(tab: BrowserTab, across: F64, down: F64) {
-  (x, y) = from_middle(tab, across, down)
-  tab.point_at(css("canvas"), x, y)
-}
 
 test "the wheel zooms in and out, and leaves the place alone" {
   set_time_limit(2m)

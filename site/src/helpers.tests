@@ -76,3 +76,25 @@ pub fn slide(tab: BrowserTab, finger: Int, across: F64, down: F64) {
   (x, y) = from_middle(tab, across, down)
   tab.finger_move(css("canvas"), x, y, finger: finger)
 }
+
+pub fn point(tab: BrowserTab, across: F64, down: F64) {
+  (x, y) = from_middle(tab, across, down)
+  tab.point_at(css("canvas"), x, y)
+}
+
+// This is for a test that does the same with either.
+pub type Hand = finger | mouse
+
+pub fn Hand.press(self, tab: BrowserTab, across: F64, down: F64) {
+  if self == :finger { return touch(tab, 1, across, down) }
+  point(tab, across, down)
+  tab.pointer_down()
+}
+
+pub fn Hand.move(self, tab: BrowserTab, across: F64, down: F64) {
+  if self == :finger { slide(tab, 1, across, down) } else { point(tab, across, down) }
+}
+
+pub fn Hand.lift(self, tab: BrowserTab) {
+  if self == :finger { tab.finger_up(finger: 1) } else { tab.pointer_up() }
+}
