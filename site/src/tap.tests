@@ -1,7 +1,11 @@
 // What counts as a tap, and what a tap does.
-import test_tabs { wait }
+import math { tau }
+import random
+import test_tabs { BrowserTab, wait }
 import ./helpers { Ear, Hand, degrees, heard_from, open_page, settle, text_of }
+import ./rules/score { score }
 import ./sound/speaker { Speaker }
+import ./sound/tuning { Tuning }
 
 with test_tabs, Speaker = Ear {}
 
@@ -49,4 +53,60 @@ test "a click that slides 16 pixels starts the music, and one that goes further 
 
   // The great gong has three rings, whether it's played or plucked.
   expect Speaker.heard.map(it => it.tone.ratio) == [1.0, 1.0, 1.0]
+}
+
+// A point in any direction from the landing, and this many pixels from it.
+fn offset(edit rng: random.Rng, pixels: F64) -> (F64, F64) {
+  angle = rng.float() * tau
+  (pixels * angle.sin(), pixels * angle.cos())
+}
+
+// Presses somewhere near the track, and wanders for up to a second. It's `reach` pixels from where
+// it landed at its third step, and within 16 at the others. Returns where it landed and lifted.
+fn wander(tab: BrowserTab, hand: Hand, edit rng: random.Rng, reach: F64) -> [(F64, F64); 2] {
+  (x, y) = offset(edit rng, 150.0)
+  var end = (x, y)
+  hand.press(tab, x, y)
+  for step in 0..3 + rng.below(3) {
+    pixels = if step == 2 { reach } else { 15.9 * rng.float() }
+    (across, down) = offset(edit rng, pixels)
+    end = (x + across, y + down)
+    hand.move(tab, end.0, end.1)
+    wait(Duration.from_ms(rng.below(200)))
+  }
+
+  hand.lift(tab)
+  [(x, y), end]
+}
+
+test "however a press wanders within 16 pixels, it's a tap, and the tune keeps its time" {
+  set_time_limit(3m)
+  hand = each(Hand.finger, Hand.mouse)
+  var rng = random.new(Int(hand))
+  tab = open_page()
+  for _ in 0..6 {
+    _ = wander(tab, hand, edit rng, 15.9)
+    expect tab.is_visible("Pause")
+    wait(300ms)
+  }
+
+  heard = heard_from(Speaker.heard, :slenthem)
+  expect heard.size > 4
+  for i, it in heard {
+    expect it.tone.ratio == Tuning.slendro.ratio(score.melody(:slenthem)[i])
+    expect (it.ms - heard[0].ms).is_near(875.0 * F64(i), 1.0)
+  }
+}
+
+test "a press that ever strays further is no tap, and the ring follows it from where it landed" {
+  set_time_limit(3m)
+  hand = each(Hand.finger, Hand.mouse)
+  var rng = random.new(Int(hand)), turned = 0.0
+  tab = open_page()
+  for _ in 0..6 {
+    [from, to] = wander(tab, hand, edit rng, 16.1)
+    turned += (from.0.atan2(-from.1) - to.0.atan2(-to.1)).to_degrees()
+    error = (degrees(tab) - turned) / 360.0
+    expect tab.is_visible("Play") and (error - error.round()).abs() * 360.0 < 0.1
+  }
 }
