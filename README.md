@@ -18,8 +18,6 @@ The spec doesn't settle these. Each says what the page does now, and what it cou
 - **Should Undo reach further back?** Only the latest removal of a bookmark can be undone, for ten
   seconds, so a second removal loses the first one's name. Each could have its own offer, but they'd
   pile up over the page.
-- **Should a click that wobbles count as a drag?** It does, and a drag that starts within 150 ms of a
-  beat can strike that beat twice. Very short drags could spring back, as a pinch's slip does.
 - **When is it too late to be a pinch?** A second finger that lands after 48 pixels and a quarter of a
   second keeps the turn. Springing back would also undo a real drag that goes on into a pinch.
 - **Should beats be dropped when the audio clock stalls?** None is, so after a stall of three seconds
@@ -33,6 +31,10 @@ The spec doesn't settle these. Each says what the page does now, and what it cou
   zoom too, and you can stop between two rings.
 - **Pause** can't take back a beat that has been cued, so the music and the ring run on for about
   150 ms. Play goes on from there. It's the same when the piece waits for a motif's preview.
+- **Tap** the picture to play, or to catch a motif. A press by one finger or the mouse is a tap if it
+  never strays more than 16 pixels from where it landed, however long it lasts. It doesn't turn the
+  ring, pluck a bead or make the music wait. A press that strays further is a drag, even if it comes
+  back, and the ring follows it from where it landed.
 - **Drag** to turn the ring by hand, which plays it like a music box. A finger might be the first of
   a pinch, so its drag is silent until it has gone 48 pixels and lasted a quarter of a second, or
   lifts. If a second finger lands before then, anywhere on the page, or the touch is interrupted, the

@@ -226,6 +226,23 @@ test("a first drag that's too short to sound until it lifts is heard then", asyn
   assert.deepEqual(strokes.filter((it) => it.heardMs).map(noteOf), [1]);
 });
 
+// A page test can only lift a pointer where it last moved to.
+test("a press that's first seen to stray as it lifts is no tap", async () => {
+  const hand = await site.inPage(async () => {
+    await listener.wait(1_000);
+    const box = document.querySelector("canvas").getBoundingClientRect();
+    for (const [type, left] of [["pointerdown", 0], ["pointerup", 100]]) {
+      const at = { clientX: box.x + box.width / 2 - left, clientY: box.y + box.height / 2 - 100 };
+      await listener.send(new PointerEvent(type, { bubbles: true, pointerId: 1, ...at }));
+    }
+
+    await listener.wait(1_000);
+    return document.querySelector(".hand").getAttribute("transform");
+  });
+
+  assert.equal(hand, "rotate(45.0)");
+});
+
 // Each session is a string of steps, and ends by pressing Play at the place where it has got to.
 test("however the sound was held up, no beat is heard long after its time, and Play's first is heard", async () => {
   const sessions = ["", "drag", "drag drag", "nudge", "play call", "play hang", "drag play hang call"];

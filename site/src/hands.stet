@@ -14,6 +14,9 @@ const growth_per_ring = 1.7
 // This is in pixels. It's four clicks of a mouse's wheel, or one easy swipe on a trackpad.
 const scroll_per_ring = 400.0
 
+// A press is a tap for as long as it stays this near to where it landed.
+const longest_tap_pixels = 16.0
+
 // One finger of a pinch lands first, and may slip. It isn't taken for a drag until it has been
 // alone for this long and gone this far, or has lifted.
 const second_finger_wait = 250ms
@@ -25,11 +28,15 @@ type Gesture = resting | slipping(across: F64, down: F64) | dragging | pinching
 var pointers = Pointers()
 var gesture = Gesture.resting
 
+// Where the press landed, while it may still be a tap. Until then, the player isn't told of it.
+var landing: Point? = none
+
 pub fn press(event: PointerEvent) {
   claim never uses Playhead.turn_by
 
   if event.button != 0 { return }
   @pointers.press(event)
+  @landing = Point { x: event.x, y: event.y }
   if @pointers.count() >= 2 { start_pinch() }
 }
 
@@ -48,13 +55,20 @@ fn is_second_finger(event: PointerEvent) -> Bool {
 fn start_pinch() {
   player.let_go()
   @gesture = :pinching
+  @landing = none
 }
 
 pub fn move(event: PointerEvent) {
-  motion = @pointers.move(event) else return
+  var motion = @pointers.move(event) else return
   if @gesture == :resting {
-    player.hold()
     @gesture = if event.touch { :slipping(0.0, 0.0) } else { :dragging }
+  }
+
+  if @landing is some(landing) {
+    motion = Motion { ..motion, dx: motion.x - landing.x, dy: motion.y - landing.y }
+    if motion.dx.hypot(motion.dy) <= longest_tap_pixels { return }
+    @landing = none
+    player.hold()
   }
 
   match @gesture {
@@ -87,16 +101,22 @@ fn keep_slip() {
 fn drag(distance: Int) { player.turn_by(distance) }
 
 pub fn lift(event: PointerEvent) {
-  is_tap = @pointers.lift(event)
-  if @pointers.count() == 0 {
-    keep_slip()
-    rest()
-  }
+  // The last of a press's movement may only be reported as it lifts.
+  if @landing is not none { move(event) }
 
-  if is_tap { tap() }
+  // The library's own tap is a still one, which counts even if a finger rests off the picture.
+  is_tap = @pointers.lift(event) or @landing is not none
+  if @pointers.count() > 0 { return }
+  if is_tap { return tap() }
+  keep_slip()
+  rest()
 }
 
 fn tap() {
+  claim never uses Playhead.turn_by
+  claim never uses player.slip_by
+
+  rest()
   if hunter.quarry(player.playhead) is none {
     player.play()
   } else {
@@ -139,6 +159,7 @@ task rest_on_blur {
 fn rest() {
   @pointers = Pointers()
   @gesture = :resting
+  @landing = none
   player.let_go()
 }
 

@@ -69,16 +69,18 @@ test "a pinch keeps the place, though one finger lands just off the picture" {
 }
 
 // The slenthem's second beat is due at 875 ms. These slips pull it past the needle before it's cued
-// and after, or back again once it has sounded. The music waits until the second finger lands.
+// and after, or back again once it has sounded. The music waits until the second finger lands,
+// unless the slip is short enough to be a tap.
 test "a pinch while it plays strikes each beat once, though its first finger slips" {
   set_time_limit(2m)
   (start_ms, slip, late_ms, depth) = each(
     (800, -15.0, 30, "4.0"),
-    (800, -9.0, 30, "4.1"),  // This could still be a tap, so its pixels count toward the pinch.
+    (800, -9.0, 30, "4.1"),  // This is so short that its pixels count toward the pinch.
     (600, -40.0, 30, "4.0"),
     (950, 40.0, 30, "4.0"),
     (800, -120.0, 200, "4.0"),
     (800, -15.0, 1000, "4.0"),
+    (800, -17.0, 1000, "4.0"),
   )
 
   tab = open_page()
@@ -91,7 +93,8 @@ test "a pinch while it plays strikes each beat once, though its first finger sli
   slide(tab, 2, slip + 170.0, -150.0)
   tab.finger_up(finger: 2)
   tab.finger_up(finger: 1)
-  wait(Duration.from_ms(3500 - start_ms))
+  played_ms = start_ms + if slip.abs() <= 16.0 { late_ms } else { 0 }
+  wait(Duration.from_ms(3500 - played_ms))
   heard = heard_from(Speaker.heard, :slenthem)
   expect heard.map(it => it.tone.ratio.round_to(2)) == [1.0, 1.15, 1.32, 1.74]
   expect text_of(tab, ".depth") == "Depth {depth}"
@@ -110,6 +113,16 @@ test "a finger's drag is heard once it can't be a pinch, and a later pinch keeps
   touch(tab, 2, 100.0, -200.0)
   slide(tab, 2, 170.0, -200.0)
   expect text_of(tab, ".depth") == "Depth 4.0" and degrees(tab) == 95.7
+}
+
+test "the wait for a second finger counts from a slip that could still have been a tap" {
+  tab = open_page()
+  touch(tab, 1, 0.0, -150.0)
+  slide(tab, 1, -12.0, -150.0)
+  wait(300ms)
+  slide(tab, 1, -150.0, -150.0)
+  touch(tab, 2, 100.0, -150.0)
+  expect degrees(tab) == 45.0
 }
 
 test "a finger's drag goes on while another finger presses a control" {
