@@ -230,17 +230,56 @@ test("a first drag that's too short to sound until it lifts is heard then", asyn
 test("a press that's first seen to stray as it lifts is no tap", async () => {
   const hand = await site.inPage(async () => {
     await listener.wait(1_000);
-    const box = document.querySelector("canvas").getBoundingClientRect();
-    for (const [type, left] of [["pointerdown", 0], ["pointerup", 100]]) {
-      const at = { clientX: box.x + box.width / 2 - left, clientY: box.y + box.height / 2 - 100 };
-      await listener.send(new PointerEvent(type, { bubbles: true, pointerId: 1, ...at }));
-    }
-
+    await listener.point("pointerdown", "touch", 0, -100);
+    await listener.point("pointerup", "touch", -100, -100);
     await listener.wait(1_000);
     return document.querySelector(".hand").getAttribute("transform");
   });
 
   assert.equal(hand, "rotate(45.0)");
+});
+
+// No step passes two beads or comes quickly enough to skip one, so nothing at all should be missing.
+test("however the ring is dragged forward, the tune is the same as if it had just played", async () => {
+  for (const name of ["Kempul, 8 beats", "Slenthem, 16 beats", "Bonang, 64 beats", "Gambang, 512 beats"]) {
+    const [plain, dragged] = await Promise.all([false, true].map((isDragged) => site.inPage(
+      async (name, isDragged) => {
+        let seed = 1;
+        const below = (limit) => (seed = seed * 48_271 % 2_147_483_647) % limit;
+        await listener.click(name);
+        await listener.wait(3_000);
+        await listener.click("Play");
+        if (!isDragged) await listener.wait(60_000);
+        for (let i = 0; isDragged && i < 50; i++) {
+          await listener.wait(below(400));
+          const hand = below(2) ? "mouse" : "touch", isPaused = below(4) === 0;
+          if (isPaused) await listener.click("Pause");
+          let across = 0;
+          await listener.point("pointerdown", hand, across, -150);
+          for (let steps = hand === "mouse" ? 1 + below(3) : 1; steps > 0; steps--) {
+            await listener.wait(70 + below(30));
+            await listener.point("pointermove", hand, across -= 17 + below(19), -150);
+          }
+
+          await listener.wait(below(100));
+          await listener.point("pointerup", hand, across, -150);
+          if (isPaused) await listener.click("Play");
+        }
+
+        return listener.strokes;
+      },
+      name,
+      isDragged,
+    )));
+
+    // Each beat is the list of the strokes that start at one moment.
+    const beatsOf = (strokes) => [...Map.groupBy(strokes, (it) => it.at)].sort(([a], [b]) => a - b)
+      .map(([, beat]) => beat.map((it) => `${it.instrument}:${noteOf(it)}`).join(" "));
+
+    const beats = beatsOf(dragged);
+    assert(beats.length > 16, `only ${beats.length} beats were heard in ${name}`);
+    assert.deepEqual(beats, beatsOf(plain).slice(0, beats.length), name);
+  }
 });
 
 // Each session is a string of steps, and ends by pressing Play at the place where it has got to.

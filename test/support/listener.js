@@ -141,19 +141,27 @@
       await settle();
     },
 
-    // Turns the ring with a finger, from the needle back through this many degrees, in a second.
-    async dragFinger(degrees) {
+    // Sends a pointer's event, at an offset from the middle of the picture.
+    async point(type, pointerType, across, down) {
       await settle();
-      const canvas = document.querySelector("canvas"), box = canvas.getBoundingClientRect();
-      const touch = (type, share) => listener.send(new PointerEvent(type, {
+      const box = document.querySelector("canvas").getBoundingClientRect();
+      await listener.send(new PointerEvent(type, {
         bubbles: true,
         pointerId: 1,
-        pointerType: "touch",
+        pointerType,
         isPrimary: true,
         buttons: type === "pointerup" ? 0 : 1,
-        clientX: box.x + box.width / 2 - 100 * Math.sin(share * degrees * Math.PI / 180),
-        clientY: box.y + box.height / 2 - 100 * Math.cos(share * degrees * Math.PI / 180),
+        clientX: box.x + box.width / 2 + across,
+        clientY: box.y + box.height / 2 + down,
       }));
+    },
+
+    // Turns the ring with a finger, from the needle back through this many degrees, in a second.
+    async dragFinger(degrees) {
+      const touch = (type, share) => {
+        const angle = share * degrees * Math.PI / 180;
+        return listener.point(type, "touch", -100 * Math.sin(angle), -100 * Math.cos(angle));
+      };
 
       await touch("pointerdown", 0);
       for (let step = 1; step <= 20; step++) {

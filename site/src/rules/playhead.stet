@@ -115,6 +115,9 @@ pub fn Playhead.turn_by(edit self, distance: Int) {
   claim @depth == old @depth and @goal == old @goal
   claim (@next_cue - 1) * tick_length < @position <= @next_cue * tick_length
 
+  // Unless she turns back, a tick that has been cued is never cued again.
+  claim if distance >= 0 { @next_cue >= old @next_cue }
+
   @position += distance
   @next_cue = @position.ceil_div(tick_length)
   @free_at_us = 0
