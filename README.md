@@ -39,6 +39,9 @@ The spec doesn't settle these. Each says what the page does now, and what it cou
   a pinch, so its drag is silent until it has gone 48 pixels and lasted a quarter of a second, or
   lifts. If a second finger lands before then, anywhere on the page, or the touch is interrupted, the
   ring springs back. After that, the turn is kept. A pinch needs both fingers on the picture to zoom.
+- **A drag forward never sounds a beat twice.** A beat that's already cued sounds at its own moment,
+  and its bead isn't plucked. A later bead waits for it. Turning back plucks the bead that it passes,
+  and after any turn back, however slight, each beat sounds again as it comes to the needle.
 - **Hunt** for the seven motifs. Fireflies mark where one hides, and a flute sings it at its own
   depth. Press Catch, or tap the picture, while it plays or within about two seconds. If Catch misses,
   it gives a hint.

@@ -90,25 +90,22 @@ pub fn keep_slip() {
   turn_by(distance)
 }
 
-pub fn turn_by(distance: Int) {
-  catch_up()
-  ring = nearest_ring(@playhead.depth)
-  before = ring.beat_at(@playhead.tick())
-  @playhead.turn_by(distance)
-  after = ring.beat_at(@playhead.tick())
-  if @is_held and after != before {
-    pluck(ring.spacing * if distance > 0 { after } else { before })
-  }
-}
-
 // A bead that's pulled past the needle sounds, as in a music box. A quick spin leaves some out.
-fn pluck(tick: Tick) {
-  if @caught_up_ms - @plucked_ms < 70 { return }
+pub fn turn_by(distance: Int) {
+  // The playhead decides what's plucked, and when, since it knows what has been cued.
+  claim before strike(tick, due_us) {
+    Playhead.turn_by never called or Playhead.turn_by returned some(Cue { tick, due_us })
+  }
+
+  catch_up()
+  may_pluck = @is_held and @caught_up_ms - @plucked_ms >= 70
+  pluck_us = if may_pluck { some(@caught_up_ms * 1000) } else { none }
+  cue = @playhead.turn_by(distance, pluck_us: pluck_us) else return
   @plucked_ms = @caught_up_ms
 
   // If this is a finger that has just lifted, it may be the first chance to start the sound.
   wake_speaker()
-  strike(tick, @caught_up_ms * 1000)
+  strike(cue.tick, cue.due_us)
 }
 
 // Plays from just before a motif, at its own depth.

@@ -31,6 +31,9 @@ pub fn nearest_ring(depth: Depth) -> Ring {
   Ring.all[(depth + one_ring / 2) / one_ring]
 }
 
+// The innermost ring that has begun to come in. Its beats are all the beats that can be heard.
+pub fn finest_ring(depth: Depth) -> Ring { Ring.all[depth.ceil_div(one_ring)] }
+
 // The rings on either side of a depth, and how far it is from the first to the second.
 pub fn rings_around(depth: Depth) -> (Ring, Ring, Int) {
   outer = depth / one_ring

@@ -1,7 +1,7 @@
 // The playhead is where the listener is: how far round the cycle, and how deep. All the rings share
 // its one position, and so they can't drift apart.
-import ./depth { Depth, cycle_ms, deepest }
-import ./ring { Tick, ticks_per_cycle }
+import ./depth { Depth, cycle_ms, deepest, finest_ring, nearest_ring }
+import ./ring { Ring, Tick, ticks_per_cycle }
 
 // A place is measured as a share of the cycle and never as a time, so it means the same at any
 // depth.
@@ -21,24 +21,35 @@ pub type StepMs = Int where 0 <= it <= notice_ms
 pub data Cue { tick: Tick, due_us: Int }
 
 // `position` and `next_cue` count on from one cycle to the next, and the next cue may not sound
-// before `free_at_us`. `depth` glides toward `goal`. `slip` is how far a finger has pulled the ring
-// while it may still be the first of a pinch, which is seen but not heard.
+// before `free_at_us`. Many ticks are silent, so `struck_up_to` and `struck_until_us` keep those
+// two as they were after the last cue that can be heard. `depth` glides toward `goal`. `slip` is
+// how far a finger has pulled the ring while it may still be the first of a pinch, which is seen
+// but not heard.
 pub type Playhead {
   pub readonly position: Int = 0,
   pub readonly slip: Int = 0,
   pub readonly next_cue: Int = 0,
   pub readonly free_at_us: Int = 0,
+  pub readonly struck_up_to: Int = 0,
+  pub readonly struck_until_us: Int = 0,
   pub readonly depth: Depth,
   pub readonly goal: Depth,
 }
   // The sound is never far ahead of the picture, so Pause and a zoom are soon heard.
   claim (@next_cue - 1) * tick_length - @position < cycle_length / 50
 
+  // The next cue never repeats or overtakes a beat that can be heard.
+  claim @struck_up_to <= @next_cue and @struck_until_us <= @free_at_us
+
   // These hold for any method that's added later. app.stet says who may call the exceptions.
   claim every method except [advance, coast, turn_by] { @position == old @position }
   claim every method except [set_slip] { @slip == old @slip }
   claim every method except [take_cues, turn_by] {
     @next_cue == old @next_cue and @free_at_us == old @free_at_us
+  }
+
+  claim every method except [turn_by] {
+    @struck_up_to >= old @struck_up_to and @struck_until_us >= old @struck_until_us
   }
 
 pub fn Playhead.new(depth: Depth) -> Playhead { Playhead { depth, goal: depth } }
@@ -108,19 +119,60 @@ pub fn Playhead.coast(edit self, ms: StepMs) {
   if @is_behind_cues() { @position = min(@position + @distance_in(ms), @last_cued()) }
 }
 
-// Turns the ring by hand, forward or back. What it passes over isn't cued, and what comes next
-// doesn't wait for cues from the place that it left.
-pub fn Playhead.turn_by(edit self, distance: Int) {
+// Turns the ring by hand, forward or back. What it passes over isn't cued. But if it's given a
+// moment to pluck at, it returns a cue for a bead that it pulls past the needle.
+pub fn Playhead.turn_by(edit self, distance: Int, pluck_us: Int? = none) -> ignorable Cue? {
   claim @position == old @position + distance
   claim @depth == old @depth and @goal == old @goal
-  claim (@next_cue - 1) * tick_length < @position <= @next_cue * tick_length
+  claim if pluck_us is none { result is none }
 
-  // Unless she turns back, a tick that has been cued is never cued again.
-  claim if distance >= 0 { @next_cue >= old @next_cue }
+  // Play goes on from the needle, and only passes over what has been cued or plucked already.
+  claim @position <= @next_cue * tick_length
+  claim (@next_cue - 1) * tick_length < @position
+    or (distance >= 0 and @next_cue == old @struck_up_to)
+    or (distance >= 0 and result is not none and (@next_cue - 1) * tick_length == @position)
 
+  // Unless she turns back, no beat is forgotten, and a pluck neither repeats one nor overtakes it.
+  claim if distance >= 0 {
+    @struck_up_to >= old @struck_up_to and @struck_until_us >= old @struck_until_us
+  }
+
+  claim if distance >= 0 and result is some(cue) {
+    cue.tick == (@struck_up_to - 1).floor_mod(ticks_per_cycle)
+      and @struck_up_to > old @struck_up_to
+      and old @struck_until_us <= cue.due_us < @struck_until_us
+  }
+
+  bead = bead_between(@position, @position + distance, nearest_ring(@depth))
   @position += distance
-  @next_cue = @position.ceil_div(tick_length)
-  @free_at_us = 0
+  var pluck: Cue? = none
+  if distance < 0 {
+    // All that's ahead is to be heard again, and doesn't wait for cues from the place that it left.
+    @struck_up_to = @position.ceil_div(tick_length)
+    @struck_until_us = 0
+    if bead is some(count) and pluck_us is some(due_us) { pluck = cue_for(count, due_us) }
+  } else if bead is some(count) and count >= @struck_up_to and pluck_us is some(now_us) {
+    due_us = max(now_us, @struck_until_us)
+    pluck = cue_for(count, due_us)
+    @struck_up_to = count + 1
+    @struck_until_us = due_us + cycle_ms(@depth) * 1000 / (2 * ticks_per_cycle)
+  }
+
+  @next_cue = max(@position.ceil_div(tick_length), @struck_up_to)
+  @free_at_us = @struck_until_us
+  pluck
+}
+
+// The furthest on of a ring's beads that lie between two positions, counted as `next_cue` is.
+fn bead_between(from: Int, to: Int, ring: Ring) -> Int? {
+  claim if result is some(count) { min(from, to) < count * tick_length <= max(from, to) }
+
+  count = max(from, to).floor_div(tick_length).round_down(ring.spacing)
+  if count * tick_length > min(from, to) { count } else { none }
+}
+
+fn cue_for(count: Int, due_us: Int) -> Cue {
+  Cue { tick: count.floor_mod(ticks_per_cycle), due_us }
 }
 
 // A slip leaves the cues alone, so once it's set back to 0 it's as if it had never happened.
@@ -134,7 +186,13 @@ pub fn Playhead.set_slip(edit self, distance: Int) {
 // back, so after a zoom out has quickened the tempo, the next ones may have to wait behind it. They
 // catch up at double speed.
 pub fn Playhead.take_cues(edit self, now_us: Int) -> List<Cue> {
-  claim identical(self, Playhead { ..old self, next_cue: @next_cue, free_at_us: @free_at_us })
+  claim identical(self, Playhead {
+    ..old self,
+    next_cue: @next_cue,
+    free_at_us: @free_at_us,
+    struck_up_to: @struck_up_to,
+    struck_until_us: @struck_until_us,
+  })
 
   // The cues carry on from the last call's, so no tick is skipped or repeated, whatever the zoom.
   claim @next_cue == old @next_cue + result.size
@@ -166,6 +224,13 @@ pub fn Playhead.take_cues(edit self, now_us: Int) -> List<Cue> {
   claim every i in 1..result.size { result[i - 1].due_us < result[i].due_us }
   claim old @free_at_us <= @free_at_us
 
+  // Each that can be heard is remembered, so that a turn forward won't repeat or overtake it.
+  claim every i, cue in result {
+    if finest_ring(old @depth).has_beat_at(cue.tick) {
+      old @next_cue + i < @struck_up_to and cue.due_us < @struck_until_us
+    }
+  }
+
   horizon = @position + @distance_in(notice_ms)
   cycle_us = cycle_ms(@depth) * 1000
   var cues = List<Cue>()
@@ -174,8 +239,13 @@ pub fn Playhead.take_cues(edit self, now_us: Int) -> List<Cue> {
     if @free_at_us > now_us + notice_ms * 1000 and count * tick_length > @position { break }
     wait_us = max(count * tick_length - @position, 0) * cycle_us / cycle_length
     due_us = max(now_us + wait_us, @free_at_us)
-    cues.push(Cue { tick: count.floor_mod(ticks_per_cycle), due_us })
+    cue = cue_for(count, due_us)
+    cues.push(cue)
     @free_at_us = due_us + cycle_us / (2 * ticks_per_cycle)
+    if finest_ring(@depth).has_beat_at(cue.tick) {
+      @struck_up_to = count + 1
+      @struck_until_us = @free_at_us
+    }
   }
 
   @next_cue += cues.size

@@ -89,3 +89,23 @@ test "turning back past the great gong reaches the end of the cycle before, and 
   expect play_for(edit playhead, 400).map(((tick, ms)) => (tick, ms.round()))
     == [(510, 121.0), (511, 261.0), (0, 402.0)]
 }
+
+test "a turn forward forgets silent cues, so a zoom in while the ring is held leaves no rest" {
+  var playhead = Playhead(0)
+  _ = play_for(edit playhead, 20)
+  playhead.zoom_to(deepest)
+  for _ in 0..20 { playhead.glide(150) }
+  playhead.turn_by(tick_length)
+  expect playhead.tick() == 2 and playhead.take_cues(3_000_000)[0].tick == 3
+}
+
+test "a bead is plucked on either side of the great gong, whichever way it's pulled" {
+  var playhead = Playhead(2_000)
+  pulls = [-1, -40, 5, 5, 31, 1]
+  var plucked = List<Int>()
+  for i, ticks in pulls {
+    plucked.push(playhead.turn_by(ticks * tick_length, pluck_us: i * 100_000)?.tick else -1)
+  }
+
+  expect plucked == [0, 480, -1, 480, 0, -1]
+}

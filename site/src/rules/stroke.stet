@@ -1,5 +1,5 @@
 // What's struck at each tick.
-import ./depth { Depth, Presence, deepest, depth_of, one_ring, presence }
+import ./depth { Depth, Presence, deepest, depth_of, finest_ring, one_ring, presence }
 import ./piece { Note, Piece, agrees_with_innermost }
 import ./ring { Ring, Tick, ring_count }
 
@@ -12,6 +12,8 @@ pub fn strokes_at(piece: Piece, tick: Tick, depth: Depth) -> List<Stroke> {
     result.any(stroke => stroke.ring == ring)
       == (ring.has_beat_at(tick) and depth > depth_of(ring) - one_ring)
   }
+
+  claim result.is_empty() == not finest_ring(depth).has_beat_at(tick)
 
   // No ring is struck twice.
   claim every later in 0..result.size {
