@@ -25,6 +25,13 @@ function noteOf({ ratio }) {
 // Instruments are numbered as they're first heard. The great gong has them all, from the outside in.
 const strokesOf = (strokes, ring) => strokes.filter((it) => it.instrument === ring);
 
+// The strokes that start at one moment are a beat. These are in the order that they sound.
+function beatsOf(strokes) {
+  return [...Map.groupBy(strokes, (it) => it.at).values()]
+    .map((beat) => ({ ...beat[0], chord: beat.map((it) => `${it.instrument}:${noteOf(it)}`).join() }))
+    .sort((a, b) => a.at - b.at);
+}
+
 function assertNear(actual, expected, within, what) {
   assert(Math.abs(actual - expected) <= within, `${what} is ${actual}, and should be ${expected}`);
 }
@@ -201,6 +208,64 @@ test("when the audio clock stalls, no beat overtakes another, and they come back
   assertNear(beats.at(-1) - beats.at(-2), 72 / 512, 0.001, "the last beat");
 });
 
+// Plays at a depth, and returns the beats that were heard. Each step is a time to play for, and then
+// a time to stall for. A beat's `dueMs` is when it's heard on a page that has no stalls, and `number`
+// is its place in that page's `tune`.
+async function playThroughStalls(depth, steps) {
+  const [plain, stalled] = await Promise.all([false, true].map((doesStall) => site.inPage(
+    async (depth, steps, doesStall) => {
+      await listener.slide("Depth", depth);
+      await listener.wait(3_000);
+      await listener.click("Play");
+      const stalls = [];
+      for (const [playMs, stallMs] of steps) {
+        await listener.wait(playMs);
+        stalls.push({ fromMs: performance.now(), toMs: performance.now() + stallMs });
+        if (doesStall) listener.stallAudio(stallMs);
+        await listener.wait(stallMs);
+      }
+
+      await listener.wait(5_000);
+      await listener.click("Pause");
+      await listener.wait(1_000);
+      const hand = document.querySelector(".hand").getAttribute("transform");
+      return { strokes: listener.strokes, stalls, hand };
+    },
+    depth,
+    steps,
+    doesStall,
+  )));
+
+  assert.equal(stalled.hand, plain.hand, "the ring didn't keep turning");
+  const tune = beatsOf(plain.strokes);
+  let number = -1;
+  const beats = beatsOf(stalled.strokes).map(({ askedMs, heardMs, chord }) => {
+    number = tune.findIndex((it, i) => i > number && it.askedMs === askedMs && it.chord === chord);
+    assert(number >= 0, `the beat at ${heardMs} ms is out of turn, or isn't whole`);
+    return { number, heardMs, dueMs: tune[number].heardMs };
+  });
+
+  return { beats, tune, stalls: stalled.stalls };
+}
+
+test("after a stall in the deepest ring, the missed beats are left out", async () => {
+  for (const stallMs of [400, 3_000, 20_000]) {
+    const { beats, tune, stalls } = await playThroughStalls(7_000, [[2_000, stallMs]]);
+    for (let i = 1; i < beats.length; i++) {
+      const gap = beats[i].heardMs - beats[i - 1].heardMs;
+      assert(gap >= 70, `two beats are ${gap} ms apart, after a stall of ${stallMs}`);
+    }
+
+    assert(beats.filter((it) => it.heardMs - it.dueMs > 500).length <= 3);
+    const backMs = stalls[0].toMs + 1_000, back = beats.filter((it) => it.dueMs >= backMs);
+    assert.equal(back.length, tune.filter((it) => it.heardMs >= backMs).length);
+    for (const [i, beat] of back.entries()) {
+      assertNear(beat.heardMs, beat.dueMs, 10, "a beat after the stall");
+      if (i > 0) assertNear(beat.heardMs - back[i - 1].heardMs, 141, 1, "a gap after the stall");
+    }
+  }
+});
+
 test("beads that a finger plucks before sound is allowed don't sound when Play is pressed", async () => {
   const strokes = await site.inPage(async () => {
     listener.startupMs = 50;
@@ -272,13 +337,9 @@ test("however the ring is dragged forward, the tune is the same as if it had jus
       isDragged,
     )));
 
-    // Each beat is the list of the strokes that start at one moment.
-    const beatsOf = (strokes) => [...Map.groupBy(strokes, (it) => it.at)].sort(([a], [b]) => a - b)
-      .map(([, beat]) => beat.map((it) => `${it.instrument}:${noteOf(it)}`).join(" "));
-
-    const beats = beatsOf(dragged);
-    assert(beats.length > 16, `only ${beats.length} beats were heard in ${name}`);
-    assert.deepEqual(beats, beatsOf(plain).slice(0, beats.length), name);
+    const [tune, heard] = [plain, dragged].map((strokes) => beatsOf(strokes).map((it) => it.chord));
+    assert(heard.length > 16, `only ${heard.length} beats were heard in ${name}`);
+    assert.deepEqual(heard, tune.slice(0, heard.length), name);
   }
 });
 
