@@ -266,6 +266,48 @@ test("after a stall in the deepest ring, the missed beats are left out", async (
   }
 });
 
+// Each row is a depth and its usual gap. Just past a ring, the next one's beats are at their quickest.
+test("at any depth, a stall of any length leaves a hole and not a heap", async () => {
+  const rows = [
+    [0, 2_250], [100, 1_150], [1_000, 1_375], [2_000, 875], [4_500, 242], [6_100, 101], [7_000, 140],
+  ];
+
+  let seed = 1;
+  const below = (limit) => (seed = seed * 48_271 % 2_147_483_647) % limit;
+  for (const [depth, usualMs] of rows) {
+    // The first stall starts with the music.
+    const steps = Array.from({ length: 24 }, (_, i) => [
+      i === 0 ? 0 : 1_500 + below(2 * usualMs),
+      1 + below([3_000, 100, 300, 1_500][i % 4]),
+    ]);
+
+    const { beats, tune, stalls } = await playThroughStalls(depth, steps);
+    for (let i = 1; i < beats.length; i++) {
+      const gap = beats[i].heardMs - beats[i - 1].heardMs;
+      assert(gap >= Math.floor(usualMs / 2), `two beats are ${gap} ms apart, at depth ${depth}`);
+    }
+
+    for (const [i, { fromMs, toMs }] of stalls.entries()) {
+      const where = `at depth ${depth}, after a stall from ${fromMs} to ${toMs}`;
+      const nextMs = stalls[i + 1]?.fromMs ?? Infinity;
+
+      // The two clocks may be 60 ms apart, and the audio clock moves 6 ms at a time.
+      const isLate = (beat) => beat.heardMs - beat.dueMs > 66;
+      const late = beats.filter((it) => fromMs < it.heardMs && it.heardMs <= nextMs && isLate(it));
+      assert(late.length <= 3, `${late.length} beats are late ${where}`);
+      for (const [number, { heardMs: dueMs }] of tune.entries()) {
+        if (dueMs < toMs + 1_000 || dueMs + 400 > nextMs) continue;
+        const at = beats.findIndex((it) => it.number === number);
+        assert(at >= 0, `the beat at ${dueMs} is left out ${where}`);
+
+        // All the way out, half a gap after a late gong is itself more than a second.
+        const hadToWait = depth === 0 && beats[at].heardMs - beats[at - 1]?.heardMs <= usualMs / 2 + 1;
+        assert(!isLate(beats[at]) || hadToWait, `the beat at ${dueMs} is late ${where}`);
+      }
+    }
+  }
+});
+
 test("beads that a finger plucks before sound is allowed don't sound when Play is pressed", async () => {
   const strokes = await site.inPage(async () => {
     listener.startupMs = 50;
