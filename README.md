@@ -20,8 +20,6 @@ The spec doesn't settle these. Each says what the page does now, and what it cou
   pile up over the page.
 - **When is it too late to be a pinch?** A second finger that lands after 48 pixels and a quarter of a
   second keeps the turn. Springing back would also undo a real drag that goes on into a pinch.
-- **Should beats be dropped when the audio clock stalls?** None is, so after a stall of three seconds
-  in the deepest ring, 25 come out in half a second. Dropping them would leave a hole in the tune.
 - **Should the keys play the music box?** The arrows turn the ring in silence, by a 32nd of the cycle.
   Only a drag can sound one bead at a time. The arrows could step by a beat, and sound it.
 
@@ -42,6 +40,11 @@ The spec doesn't settle these. Each says what the page does now, and what it cou
 - **A drag forward never sounds a beat twice.** A beat that's already cued sounds at its own moment,
   and its bead isn't plucked. A later bead waits for it. Turning back plucks the bead that it passes,
   and after any turn back, however slight, each beat sounds again as it comes to the needle.
+- **If the sound stalls,** as it may while headphones connect, the ring keeps turning and the missed
+  beats are left out, each with all its rings and the flute. At a steady depth, at most three are heard
+  late, none follows another by less than half of their usual gap, and within a second the music is
+  back with the needle. At depth 1.0 that half gap is itself over a second, so after a gong that was
+  heard late, the next may wait up to a third of a second. With no stall, no beat is left out.
 - **Hunt** for the seven motifs. Fireflies mark where one hides, and a flute sings it at its own
   depth. Press Catch, or tap the picture, while it plays or within about two seconds. If Catch misses,
   it gives a hint.
@@ -65,13 +68,20 @@ and lists the keys.
 - **Zooming never loses your place.** The playhead's zoom changes the depth and nothing else, and its
   place and beat are a share of the cycle, which is the same at every depth. In the whole page, only
   the code for a drag, the two arrow keys and Visit can turn the ring, and only the player's clock can
-  play it on. A touch that's canceled can't turn it. Telling a pinch from a drag is only tested, and so
-  is that the player never swaps its playhead for the opening one or an earlier copy.
+  play it on. The code for a tap or a canceled touch can't turn it. Telling a tap or a pinch from a drag
+  is only tested, and so is that the player never swaps its playhead for the opening one or an earlier
+  copy.
 - **Unless you turn the ring, beats are cued in order, with none skipped or repeated.** Each is due
   when the playhead will reach it at the present tempo, but never in the past, and always after the one
-  before. So in a quick zoom out, a beat may wait its turn. Each cue is struck once, for its own
-  moment, and a beat that's due after all the others gets a later start on the audio clock, even if
-  that clock stalls. That a beat never waits more than 150 ms from its cue is only tested.
+  before. So in a quick zoom out, a beat may wait its turn. Each cue goes to the speaker once,
+  for its own moment. That a beat never waits more than 150 ms from its cue is only tested.
+- **Unless you turn back, the playhead never cues or plucks a beat twice,** or gives it a moment before
+  an earlier beat's. That a drag does pluck the beads that it passes is only tested.
+- **While the sound is on, a beat is only left out after the audio clock has fallen over 60 ms behind.**
+  It's struck whole or not at all. One that's due after all the others gets a later start. After a
+  stall it's later by at least half of the usual gap, or half the time between the two if that's less.
+  A clock that's behind, and hasn't moved since it was last read, is given no more beats. The limits of
+  three late beats and one second are only tested, and so is that the player gives the right gap.
 - **No beat is cued as much as a fiftieth of the cycle ahead.** When the playhead runs on after a
   stop, it moves toward the last cued beat and never past it. That the player has it run on, so that
   the beats that you hear are the ones that pass the needle, is only tested.
@@ -93,11 +103,13 @@ own calls assume Stet's model of a page, which is experimental.
 
 - The page gives those functions the right values, and shows and saves their answers. Page tests listen
   in at the speaker's port. They try every way of zooming, paused and playing, pinches whose first
-  finger slips across a beat, and pinches with a finger off the picture.
+  finger slips across a beat, pinches with a finger off the picture, and presses that wander to either
+  side of 16 pixels.
 - Web Audio plays what it's given. test/web_audio.mjs runs the built page in Chromium, on a stopped
-  clock. It checks the moment and the pitch of each stroke in a whole cycle, a pinch on a trackpad, and
-  stalls of the audio clock. It also renders the sound, to check that all eight instruments start within
-  a millisecond and on the right note, that a ring fades in, and that the great gong doesn't clip.
+  clock. It checks the moment and the pitch of each stroke in a whole cycle, a pinch on a trackpad,
+  forward drags, and stalls of the audio clock at seven depths. It also renders the sound, to check that
+  all eight instruments start within a millisecond and on the right note, that a ring fades in, and that
+  the great gong doesn't clip.
 - While the browser has its audio suspended, beats are dropped, so that they don't all sound at once
   afterward. Only the first two after a click or a key press wait for it to start. The script checks
   that against a stand-in for the browser's rules.

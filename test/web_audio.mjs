@@ -184,30 +184,6 @@ test("through a pinch on a trackpad, the slenthem's tune goes on in time", async
   for (let i = 2; i < tune.length; i++) assertNear(tune[i].at - tune[i - 1].at, 1.03, 0.16, "a beat");
 });
 
-test("when the audio clock stalls, no beat overtakes another, and they come back to time", async () => {
-  // A stall is noticed as a beat is cued, so this puts them all through the beat and its notice.
-  const strokes = await site.inPage(async () => {
-    await listener.click("Gambang, 512 beats");
-    await listener.wait(3_000);
-    await listener.click("Play");
-    for (let i = 0; i < 40; i++) {
-      await listener.wait(1_007);
-      listener.stallAudio(400);
-    }
-
-    await listener.wait(2_000);
-    return listener.strokes;
-  });
-
-  const beats = strokesOf(strokes, 7).map((it) => it.at);
-  assert.equal(beats.length, 302);
-  for (let i = 1; i < beats.length; i++) {
-    assert(beats[i] > beats[i - 1], `beat ${i} is at ${beats[i]}, after one at ${beats[i - 1]}`);
-  }
-
-  assertNear(beats.at(-1) - beats.at(-2), 72 / 512, 0.001, "the last beat");
-});
-
 // Plays at a depth, and returns the beats that were heard. Each step is a time to play for, and then
 // a time to stall for. A beat's `dueMs` is when it's heard on a page that has no stalls, and `number`
 // is its place in that page's `tune`.
@@ -247,6 +223,38 @@ async function playThroughStalls(depth, steps) {
 
   return { beats, tune, stalls: stalled.stalls };
 }
+
+test("when the audio clock stalls, no beat overtakes another, and they come back to time", async () => {
+  // A stall is noticed as a beat is cued, so this puts them all through the beat and its notice.
+  const steps = Array.from({ length: 40 }, (_, i) => [i === 0 ? 1_007 : 607, 400]);
+  const { beats, tune, stalls } = await playThroughStalls(7_000, steps);
+  for (let i = 1; i < beats.length; i++) {
+    assert(beats[i].heardMs > beats[i - 1].heardMs, `beat ${beats[i].number} overtakes another`);
+  }
+
+  // A beat may only be left out if it's due in a stall, or before the late ones have cleared.
+  for (const [number, { heardMs }] of tune.entries()) {
+    const isMissed = stalls.some(({ fromMs, toMs }) => fromMs < heardMs && heardMs < toMs + 220);
+    assert(isMissed || beats.some((it) => it.number === number), `beat ${number} is left out`);
+  }
+
+  assertNear(beats.at(-1).heardMs - beats.at(-2).heardMs, 72_000 / 512, 1, "the last beat");
+});
+
+test("a sound card that takes a moment to start loses no beat of a whole cycle", async () => {
+  for (const startupMs of [50, 80, 120]) {
+    const strokes = await site.inPage(async (startupMs) => {
+      listener.startupMs = startupMs;
+      await listener.click("Gambang, 512 beats");
+      await listener.wait(3_000);
+      await listener.click("Play");
+      await listener.wait(71_800);
+      return listener.strokes;
+    }, startupMs);
+
+    assert.equal(strokesOf(strokes, 7).length, 512, `with ${startupMs} ms to start`);
+  }
+});
 
 test("after a stall in the deepest ring, the missed beats are left out", async () => {
   for (const stallMs of [400, 3_000, 20_000]) {
@@ -304,6 +312,19 @@ test("at any depth, a stall of any length leaves a hole and not a heap", async (
         const hadToWait = depth === 0 && beats[at].heardMs - beats[at - 1]?.heardMs <= usualMs / 2 + 1;
         assert(!isLate(beats[at]) || hadToWait, `the beat at ${dueMs} is late ${where}`);
       }
+    }
+  }
+});
+
+// The gongs are due every 2,250 ms, and cued about 130 ms before.
+test("all the way out, the gongs are back within a second, or half a gap after a late one", async () => {
+  for (const [step, heard] of [
+    [[1_000, 2_450], [20, 4_500]],  // The second gong is cued in the stall, and left out.
+    [[2_200, 1_250], [20, 3_500, 4_625]],  // It was cued before, and the third has to wait for it.
+  ]) {
+    const { beats } = await playThroughStalls(0, [step]);
+    for (const [i, ms] of [...heard, 6_750].entries()) {
+      assertNear(beats[i].heardMs - 3_000, ms, 10, `gong ${i}`);
     }
   }
 });

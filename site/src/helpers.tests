@@ -12,7 +12,7 @@ pub data Ear { heard: List<Heard> = [], volume: F64 = 1.0, can_wake: Bool = true
 pub Ear is Speaker {
   fn wake(self) -> Bool { @can_wake }
 
-  fn play(edit self, tones: [Tone], _now_us: Int, due_us: Int) {
+  fn play(edit self, tones: [Tone], _now_us: Int, due_us: Int, _gap_us: Int) {
     for tone in tones { @heard.push(Heard { ms: F64(due_us) / 1000.0, tone }) }
   }
 

@@ -1,6 +1,8 @@
 // The player owns the playhead, moves it as time passes, and sounds what it reaches.
 import ./hunter
-import ./rules/depth { beat_seconds, depth_of, nearest_ring, nearest_tenth, one_ring }
+import ./rules/depth {
+  beat_seconds, cycle_ms, depth_of, finest_ring, nearest_ring, nearest_tenth, one_ring,
+}
 import ./rules/motif { Motif }
 import ./rules/playhead { Cue, Playhead, notice_ms, tick_length }
 import ./rules/ring { Tick }
@@ -124,7 +126,7 @@ pub action preview(motif: Motif) {
     @previewed = (motif, i)
     tone = flute_tone(score.note_at(motif.ring, tick), 0.3, settings.tuning)
     now_us = clock_ms() * 1000
-    Speaker.play([tone], now_us, now_us + 40_000)
+    Speaker.play([tone], now_us, now_us + 40_000, 300_000)
     await sleep(300ms)
   }
 
@@ -177,7 +179,7 @@ fn strike_cues(cues: [Cue]) {
 fn strike(tick: Tick, due_us: Int) {
   // All that shares a tick goes to the speaker in one call, for the moment that it was cued.
   claim Speaker.play.calls.size <= 1
-  claim before Speaker.play(_, _, at_us) { at_us == due_us }
+  claim before Speaker.play(_, _, at_us, _) { at_us == due_us }
   claim strokes_at.calls.size == 1
   claim before strokes_at(_, at_tick, _) { at_tick == tick }
   claim after strokes_at(_, _, _) returned strokes { strokes.is_empty() or Speaker.play called }
@@ -189,7 +191,8 @@ fn strike(tick: Tick, due_us: Int) {
     tones.push(flute_tone(note, beat_seconds(motif.ring, depth), settings.tuning))
   }
 
-  if not tones.is_empty() { Speaker.play(tones, @caught_up_ms * 1000, due_us) }
+  gap_us = cycle_ms(depth) * 1000 / finest_ring(depth).beats
+  if not tones.is_empty() { Speaker.play(tones, @caught_up_ms * 1000, due_us, gap_us) }
 }
 
 // Counting from one moment means that the fractions of a millisecond aren't lost at each step.

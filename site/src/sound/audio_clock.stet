@@ -7,49 +7,104 @@ const least_notice_us = 20_000
 // rhythm, and a gap that's larger than this, as after a sleep, is closed at once.
 const largest_drift_us = 60_000
 
-// Beats that a stall of the audio clock has pushed together are kept this far apart.
+// A beat that was late for its notice doesn't run into the next, which is kept this far behind it.
 const least_gap_us = 20_000
 
-// `lead_us` is how far the audio clock is ahead of the player's. The others are the moments, on
-// each clock, of the beat that's due last.
-pub type AudioClock { lead_us: Int = 0, last_due_us: Int = -1, last_start_us: Int = 0 }
+// `lead_us` is how far the audio clock is ahead of the player's. The next two are the moments, on
+// each clock, of the beat that's due last. `reading_us` is what the audio clock said some time ago.
+// `has_stalled` holds from when it's found to have lost time until a beat is on time again.
+pub type AudioClock {
+  lead_us: Int = 0,
+  last_due_us: Int = -1,
+  last_start_us: Int = 0,
+  reading_us: Int? = none,
+  has_stalled: Bool = false,
+}
 
 pub fn AudioClock.new() -> AudioClock { AudioClock {} }
 
-// When to start a beat that's due at `due_us`, given what the two clocks say now.
-pub fn AudioClock.start_for(edit self, due_us: Int, now_us: Int, audio_now_us: Int) -> Int {
-  claim result >= audio_now_us + least_notice_us
+// A clock that has lost time, and still says this at the next beat, is standing still.
+pub fn AudioClock.set_reading(edit self, audio_us: Int?) { @reading_us = audio_us }
+
+// When to start a beat that's due at `due_us`, given what the two clocks say now. It's none if the
+// beat was missed in a stall. `gap_us` is the usual time from one beat to the next.
+pub fn AudioClock.start_for(
+  edit self,
+  due_us: Int,
+  gap_us: Int,
+  now_us: Int,
+  audio_now_us: Int,
+) -> Int? {
+  require gap_us > 0
+
+  // Unless the audio clock has stalled, no beat is left out.
+  spec is_behind = audio_now_us < now_us + old @lead_us - largest_drift_us
+  spec is_after_stall = is_behind or old @has_stalled
+  claim if not is_after_stall { result is not none and not @has_stalled }
+
+  // Beats can't pile up in a clock that's standing still, however long it stands.
+  claim if is_behind and old @reading_us == audio_now_us {
+    result is none and identical(self, old self)
+  }
 
   // A beat that's due after all the others is heard after them, whatever the audio clock does.
-  claim if due_us > old @last_due_us {
-    result > old @last_start_us and @last_due_us == due_us and @last_start_us == result
+  claim if result is some(start_us) and due_us > old @last_due_us {
+    start_us > old @last_start_us and @last_due_us == due_us and @last_start_us == start_us
   } else {
     @last_due_us == old @last_due_us and @last_start_us == old @last_start_us
   }
 
+  // A stall doesn't push two beats closer than half of their usual gap.
+  claim if result is some(start_us) and is_after_stall and due_us > old @last_due_us >= 0 {
+    2 * (start_us - old @last_start_us) >= min(gap_us, due_us - old @last_due_us)
+  }
+
+  // Once the clock is moving, a beat that's due that long after the last one's start is heard.
+  claim if old @reading_us != audio_now_us
+      and 2 * (due_us + @lead_us - old @last_start_us) >= gap_us {
+    result is not none
+  }
+
   // It starts on time by a clock that's never far out, unless one of those rules holds it back.
-  claim (now_us + @lead_us - audio_now_us).abs() <= largest_drift_us
-  claim result >= due_us + @lead_us
-  claim result <= max(
-    due_us + @lead_us,
-    max(audio_now_us + least_notice_us, old @last_start_us + least_gap_us),
-  )
+  claim if result is some(start_us) {
+    on_time_us = max(due_us + @lead_us, audio_now_us + least_notice_us)
+    latest_us = if @has_stalled {
+      on_time_us + max(largest_drift_us, gap_us / 6)
+    } else {
+      max(on_time_us, old @last_start_us + least_gap_us)
+    }
+
+    (now_us + @lead_us - audio_now_us).abs() <= largest_drift_us
+      and on_time_us <= start_us <= latest_us
+  }
 
   error = audio_now_us - now_us - @lead_us
+  if error < -largest_drift_us {
+    if @reading_us == audio_now_us { return none }
+
+    // Before the first beat, the two clocks just haven't been matched yet.
+    if @last_due_us >= 0 { @has_stalled = true }
+  }
+
+  @reading_us = audio_now_us
   @lead_us += if error.abs() > largest_drift_us { error } else { error / 100 }
-  start_us = max(due_us + @lead_us, audio_now_us + least_notice_us)
-  if due_us <= @last_due_us { return start_us }
-  @last_start_us = max(start_us, @last_start_us + min(due_us - @last_due_us, least_gap_us))
+  on_time_us = max(due_us + @lead_us, audio_now_us + least_notice_us)
+  if due_us <= @last_due_us { return on_time_us }
+  apart_us = due_us - @last_due_us
+  room_us = if @has_stalled {
+    min(apart_us, gap_us).ceil_div(2)
+  } else {
+    min(apart_us, least_gap_us)
+  }
+
+  start_us = max(on_time_us, @last_start_us + room_us)
+  if @has_stalled and start_us - on_time_us > longest_wait_us(gap_us) { return none }
+  if start_us == on_time_us { @has_stalled = false }
+  @last_start_us = start_us
   @last_due_us = due_us
-  @last_start_us
+  start_us
 }
 
-test "a small jump of the audio clock barely moves a beat, and a stall doesn't put it out of turn" {
-  var clock = AudioClock()
-  expect clock.start_for(5_150_000, 5_000_000, 1_000_000) == 1_150_000
-  expect clock.start_for(5_290_000, 5_140_000, 1_130_000) == 1_289_900
-  expect clock.start_for(5_430_000, 5_320_000, 1_130_000) == 1_309_900
-
-  // A bead that's plucked now doesn't wait for the beats that are already cued.
-  expect clock.start_for(5_330_000, 5_330_000, 1_140_000) == 1_160_000
-}
+// A beat that's only a little too close to a late one waits, and isn't left out. So a sound card
+// that's slow to start costs no beat, and nor is a gong lost over a second after a stall.
+fn longest_wait_us(gap_us: Int) -> Int { max(largest_drift_us, gap_us / 6) }

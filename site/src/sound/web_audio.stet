@@ -27,7 +27,9 @@ pub data WebAudio {}
 pub WebAudio is Speaker {
   fn wake(self) -> Bool { open_hall() }
 
-  fn play(self, tones: [Tone], now_us: Int, due_us: Int) { strike_all(tones, now_us, due_us) }
+  fn play(self, tones: [Tone], now_us: Int, due_us: Int, gap_us: Int) {
+    strike_all(tones, now_us, due_us, gap_us)
+  }
 
   fn set_volume(self, volume: F64) { fade_to(volume) }
 }
@@ -39,19 +41,43 @@ fn open_hall() -> Bool {
   true
 }
 
-fn strike_all(tones: [Tone], now_us: Int, due_us: Int) {
+fn strike_all(tones: [Tone], now_us: Int, due_us: Int, gap_us: Int) {
+  // A beat that has been given a start is struck whole, and one that hasn't is left out whole.
+  claim before strike_together(_, struck, at_us) {
+    identical(struck, tones) and AudioClock.start_for returned some(at_us)
+  }
+
+  claim after AudioClock.start_for(_, _, _, _, _) returned some(_) { strike_together called }
+
   room = @hall else return
 
   // A suspended context keeps its strokes, and would sound them all at once when it resumed. One
   // that's about to start is still given two, so that the great gong isn't lost.
   if room.context.state != :running {
+    @audio_clock.set_reading(none)
     if not @is_starting or @early_beats == 2 { return }
     @early_beats += 1
   }
 
-  audio_now_us = (room.context.current_time * 1e6).round().to_int_clamped()
-  start_us = @audio_clock.start_for(due_us, now_us, audio_now_us)
+  start_us = @audio_clock.start_for(due_us, gap_us, now_us, time_us(room.context)) else return
   strike_together(room, tones, start_us)
+}
+
+fn time_us(context: AudioContext) -> Int { (context.current_time * 1e6).round().to_int_clamped() }
+
+// Slow beats read the audio clock too seldom to tell a stall that's over from one that isn't.
+task watch_for_stalls {
+  await until @hall is not none
+  loop {
+    before = running_time_us()
+    await sleep(100ms)
+    if running_time_us() == before { @audio_clock.set_reading(before) }
+  }
+}
+
+fn running_time_us() -> Int? {
+  context = try @hall?.context
+  if context.state == :running { time_us(context) } else { none }
 }
 
 fn strike_together(room: Hall, tones: [Tone], start_us: Int) {
