@@ -11,18 +11,6 @@ rings, from four deep gongs to a xylophone's 512 beats, and the page synthesizes
 
 It's written in Stet, whose pages are experimental. It has only been tried in Chromium.
 
-## Open questions
-
-The spec doesn't settle these. Each says what the page does now, and what it could do instead.
-
-- **Should Undo reach further back?** Only the latest removal of a bookmark can be undone, for ten
-  seconds, so a second removal loses the first one's name. Each could have its own offer, but they'd
-  pile up over the page.
-- **When is it too late to be a pinch?** A second finger that lands after 48 pixels and a quarter of a
-  second keeps the turn. Springing back would also undo a real drag that goes on into a pinch.
-- **Should the keys play the music box?** The arrows turn the ring in silence, by a 32nd of the cycle.
-  Only a drag can sound one bead at a time. The arrows could step by a beat, and sound it.
-
 ## Using it
 
 - **Play,** and then **scroll or pinch** to zoom. The slider, the rings' names and the keys 1 to 8
@@ -36,10 +24,12 @@ The spec doesn't settle these. Each says what the page does now, and what it cou
 - **Drag** to turn the ring by hand, which plays it like a music box. A finger might be the first of
   a pinch, so its drag is silent until it has gone 48 pixels and lasted a quarter of a second, or
   lifts. If a second finger lands before then, anywhere on the page, or the touch is interrupted, the
-  ring springs back. After that, the turn is kept. A pinch needs both fingers on the picture to zoom.
+  ring springs back. A second finger that lands after the 48 pixels and the quarter of a second keeps
+  the turn. A pinch needs both fingers on the picture to zoom.
 - **A drag forward never sounds a beat twice.** A beat that's already cued sounds at its own moment,
   and its bead isn't plucked. A later bead waits for it. Turning back plucks the bead that it passes,
   and after any turn back, however slight, each beat sounds again as it comes to the needle.
+- **The arrow keys** turn the ring in silence, by a 32nd of the cycle. Only a hand on the ring plucks it.
 - **If the sound stalls,** as it may while headphones connect, the ring keeps turning and the missed
   beats are left out, each with all its rings and the flute. At a steady depth, at most three are heard
   late, none follows another by less than half of their usual gap, and within a second the music is
@@ -49,7 +39,7 @@ The spec doesn't settle these. Each says what the page does now, and what it cou
   depth. Press Catch, or tap the picture, while it plays or within about two seconds. If Catch misses,
   it gives a hint.
 - **Bookmark** a depth that you like, and name it. Undo brings a removed one back with its name, unless
-  you've given that depth another since.
+  you've given that depth another since. Only the latest removal can be undone, for ten seconds.
 
 Your catches, bookmarks, tuning and volume are kept in the browser. The About tab explains the picture
 and lists the keys.
