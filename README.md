@@ -63,7 +63,7 @@ and lists the keys.
   copy.
 - **Unless you turn the ring, beats are cued in order, with none skipped or repeated.** Each is due
   when the playhead will reach it at the present tempo, but never in the past, and always after the one
-  before. So in a quick zoom out, a beat may wait its turn. Each cue goes to the speaker once,
+  before. So in a quick zoom out, a beat may wait its turn. Each cued beat goes to the speaker once,
   for its own moment. That a beat never waits more than 150 ms from its cue is only tested.
 - **Unless you turn back, the playhead never cues or plucks a beat twice,** or gives it a moment before
   an earlier beat's. That a drag does pluck the beads that it passes is only tested.
