@@ -41,8 +41,32 @@ It's written in Stet, whose pages are experimental. It has only been tried in Ch
 - **Bookmark** a depth that you like, and name it. Undo brings a removed one back with its name, unless
   you've given that depth another since. Only the latest removal can be undone, for ten seconds.
 
-Your catches, bookmarks, tuning and volume are kept in the browser. The About tab explains the picture
-and lists the keys.
+Your piece, catches, bookmarks, tuning and volume are kept in the browser. The About tab explains the
+picture and composing, and lists the keys.
+
+## Composing
+
+- **The row** in the Compose tab has the notes of the ring that the dial names, sixteen at a time.
+  Opening the tab, or changing ring, shows those that hold the needle. The row then stays put, and marks
+  the beat at the needle. Earlier and Later page round the cycle, and are disabled if one row holds it all.
+- **Play from here** turns to the row's first beat and plays it, even if it was the last one heard. If
+  it's already cued, it sounds just once. Nothing else in the tab moves your place.
+- **A gong** is raised or lowered by its arrows, a step at a time, from low 6 to middle 6.
+- **An ornament** is any other note. Pressing it flips it to the other side of the note that it lands
+  on, and all the others keep their sides. So a change carries with it every finer note since the
+  previous beat of the outermost ring that plays it. The row marks the gongs and sides that differ from
+  the original, and not the notes that were only carried.
+- **A motif's** first seven notes are locked, caught or not. It moves whole with its last note, and the
+  flute and the preview follow. A lookalike elsewhere has no flute, and can't be caught.
+- **A change is seen at once,** and heard from the first beat that isn't yet cued. While paused, the new
+  note sounds once on the row's instrument, at full strength even between two rings.
+- **Undo and Redo** step silently through every change since the page opened, and a new change ends
+  Redo. "Restore the original" is one change. So is each change that's made in another browser tab,
+  since they all share one piece.
+- **A damaged record** of the piece, or one that these rules couldn't have made, opens as the original.
+  Composing leaves your catches, bookmarks and settings alone, and "Hide them all again" leaves your piece.
+- **By keyboard,** Tab goes from note to note, and Enter or Space presses one. The page's own keys work
+  as they do elsewhere, so the arrow keys still turn the ring.
 
 ## The rules that it keeps
 
