@@ -1,6 +1,6 @@
 // A motif is a figure of eight notes that's hidden in one ring, at one place in the cycle.
 import json { Json }
-import ./ring { Ring }
+import ./ring { Ring, Tick }
 
 pub const notes_per_motif = 8
 
@@ -49,6 +49,11 @@ pub fn Motif.covers(self, tick: Int) -> Bool { @start < tick <= @end() }
 // The ticks of the motif's notes, in order.
 pub fn Motif.ticks(self) -> List<Int> {
   List.filled_by(notes_per_motif, i => @start + (i + 1) * @ring.spacing)
+}
+
+// Whether this is one of a motif's first seven notes, whose sides give it its shape.
+pub fn is_locked(tick: Tick) -> Bool {
+  Motif.all.any(motif => motif.start < tick < motif.end() and motif.ring.has_beat_at(tick))
 }
 
 expect Motif.frog.ticks() == [72, 80, 88, 96, 104, 112, 120, 128]

@@ -1,6 +1,6 @@
 // A piece grows inward from its gongs. Each ring repeats its parent's notes on their shared beats,
 // and puts one ornament in each gap between them.
-import ./ring { Ring, Tick, ring_count, ticks_per_cycle }
+import ./ring { Ring, Tick, landing_of, ring_count, ticks_per_cycle }
 
 // A note is a number of steps up the five-note scale, from the pitch of the great gong.
 pub type Note = Int
@@ -58,6 +58,14 @@ pub fn Piece.note_at(self, ring: Ring, tick: Tick) -> Note {
   claim result == @melody(ring)[ring.beat_at(tick)]
 
   @melodies[Int(ring)][ring.beat_at(tick)]
+}
+
+// The note of every ring that has a beat at this tick.
+pub fn Piece.note(self, tick: Tick) -> Note { @note_at(:gambang, tick) }
+
+// The side of the ornament at this tick.
+pub fn Piece.side(self, tick: Tick) -> Side {
+  if @note(tick) > @note(landing_of(tick)) { :above } else { :below }
 }
 
 // This is the nesting as it's heard. Between two of its parent's beats a ring has one ornament,

@@ -46,6 +46,18 @@ pub fn Ring.beat_at(self, tick: Tick) -> Int {
   tick / @spacing
 }
 
+// The ring whose gong or ornament falls on this tick. Those inside it only repeat that note.
+pub fn outermost_ring(tick: Tick) -> Ring {
+  claim every ring: Ring { ring.has_beat_at(tick) == (Int(ring) >= Int(result)) }
+
+  Ring.all.first_where(ring => ring.has_beat_at(tick)) else panic("every tick is a gambang's beat")
+}
+
+// The tick of the note that an ornament lands on.
+pub fn landing_of(tick: Tick) -> Tick { (tick + outermost_ring(tick).spacing) % ticks_per_cycle }
+
+expect outermost_ring(0) == :gong and outermost_ring(96) == :slenthem
+expect landing_of(96) == 128 and landing_of(448) == 0
 expect Ring.all.size == ring_count
 expect Ring.saron.beat_at(47) == 2 and Ring.saron.beat_at(48) == 3
 expect Ring.all.filter(ring => ring.has_beat_at(12)) == [:gender, :peking, :gambang]

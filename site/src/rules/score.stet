@@ -1,5 +1,5 @@
-// This is the one piece that the page plays: four gongs, a way of choosing ornaments, and the
-// motifs.
+// This is the original piece, from which the listener composes hers: four gongs, a way of choosing
+// ornaments, and the motifs.
 import ./motif { Motif, shape }
 import ./piece { Gap, Piece, Side }
 
