@@ -1,7 +1,7 @@
 // What the page's tests have in common.
 import test_tabs { BrowserTab, css, open_blank_tab, open_tab, wait }
 import ./rules/ring { Ring }
-import ./sound/mix { Tone }
+import ./sound/mix { Part, Tone }
 import ./sound/speaker { Speaker }
 
 pub data Heard { ms: F64, tone: Tone }
@@ -27,6 +27,17 @@ pub fn flute_pitches(heard: [Heard]) -> List<F64> {
   heard.filter(it => it.tone.part == :flute).map(it => it.tone.ratio.round_to(2))
 }
 
+// What an instrument played, as in "6L 3 2HH", where L is a dot below and H is one above. Sléndro's
+// steps are nearly even, so a pitch can be rounded to its note.
+pub fn tune_of(heard: [Heard], part: Part) -> Text {
+  heard.filter(it => it.tone.part == part).sorted_by(it => it.ms).map(it => {
+    above_middle_1 = (5.0 * it.tone.ratio.log2()).round().to_int_clamped() - 1
+    octave = above_middle_1.floor_div(5)
+    dots = "L".repeat(max(-octave, 0)) + "H".repeat(max(octave, 0))
+    "{[1, 2, 3, 5, 6][above_middle_1.floor_mod(5)]}{dots}"
+  }).join(" ")
+}
+
 // Few frames make a long wait quick, and the music mustn't depend on them.
 pub fn open_page() -> BrowserTab {
   tab = open_tab("/")
@@ -36,8 +47,14 @@ pub fn open_page() -> BrowserTab {
 
 // Opens the page for someone who has already caught these motifs, such as `"frog", "moth"`.
 pub fn open_page_having_caught(motifs: Str) -> BrowserTab {
+  open_page_with("hunt", "\{\"found\": [{motifs}]}")
+}
+
+pub fn open_page_with_piece(record: Str) -> BrowserTab { open_page_with("piece", record) }
+
+fn open_page_with(key: Str, record: Str) -> BrowserTab {
   tab = open_blank_tab()
-  tab.store(:local, "hunt", "\{\"found\": [{motifs}]}")
+  tab.store(:local, key, record)
   tab.visit("/")
   tab.set_frame_rate(2)
   tab

@@ -1,4 +1,5 @@
 // The player owns the playhead, moves it as time passes, and sounds what it reaches.
+import ./composer
 import ./hunter
 import ./rules/depth {
   beat_seconds, cycle_ms, depth_of, finest_ring, nearest_ring, nearest_tenth, one_ring,
@@ -6,7 +7,6 @@ import ./rules/depth {
 import ./rules/motif { Motif }
 import ./rules/playhead { Cue, Playhead, notice_ms, tick_length }
 import ./rules/ring { Tick }
-import ./rules/score { score }
 import ./rules/stroke { strokes_at }
 import ./settings
 import ./sound/mix { flute_tone, tone_for }
@@ -124,7 +124,7 @@ pub action preview(motif: Motif) {
   wake_speaker()
   for i, tick in motif.ticks() {
     @previewed = (motif, i)
-    tone = flute_tone(score.note_at(motif.ring, tick), 0.3, settings.tuning)
+    tone = flute_tone(composer.piece.note_at(motif.ring, tick), 0.3, settings.tuning)
     now_us = clock_ms() * 1000
     Speaker.play([tone], now_us, now_us + 40_000, 300_000)
     await sleep(300ms)
@@ -185,9 +185,9 @@ fn strike(tick: Tick, due_us: Int) {
   claim after strokes_at(_, _, _) returned strokes { strokes.is_empty() or Speaker.play called }
 
   depth = @playhead.depth
-  var tones = strokes_at(score, tick, depth).map(stroke => tone_for(stroke, depth, settings.tuning))
+  var tones = strokes_at(composer.piece, tick, depth).map(stroke => tone_for(stroke, depth, settings.tuning))
   if hunter.hunt.sung_at(tick, depth) is some(motif) {
-    note = score.note_at(motif.ring, tick)
+    note = composer.piece.note_at(motif.ring, tick)
     tones.push(flute_tone(note, beat_seconds(motif.ring, depth), settings.tuning))
   }
 

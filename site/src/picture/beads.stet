@@ -3,7 +3,6 @@ import browser
 import ../rules/piece { Note }
 import ../rules/ring { Ring }
 import ../rules/scale { number_of, octave_of }
-import ../rules/score { score }
 import ./camera { Circle, Point, mix }
 import ./ink { Pen, fill_circle, fill_dome, fill_glow, stroke_circle, tint }
 import ./scene { Scene }
@@ -27,7 +26,7 @@ pub fn draw_beads(pen: Pen, scene: Scene, ring: Ring) {
 fn beads_in_view(scene: Scene, ring: Ring) -> List<Bead> {
   if scene.presence(ring) == 0.0 { return [] }
   var beads = List<Bead>()
-  for beat, note in score.melody(ring) {
+  for beat, note in scene.piece.melody(ring) {
     if ring != :gong and beat % 2 == 0 { continue }
     tick = beat * ring.spacing
     circle = Circle { center: scene.camera.point_of(tick), radius: bead_radius(scene, ring, tick) }
@@ -61,8 +60,9 @@ fn draw_number(pen: Pen, bead: Circle, note: Note) {
   pen.scale(bead.radius / 14.0, bead.radius / 14.0)
   pen.fill_style = number_color
   pen.fill_text("{number_of(note)}", 0, 5.4)
-  if octave_of(note) != 0 {
-    dot = Point { x: 0.0, y: -9.2 * F64(octave_of(note).sign()) }
+  octave = octave_of(note)
+  for i in 0..octave.abs() {
+    dot = Point { x: 2.4 * F64(2 * i + 1 - octave.abs()), y: -9.2 * F64(octave.sign()) }
     fill_circle(pen, Circle { center: dot, radius: 1.5 }, number_color)
   }
 

@@ -1,9 +1,11 @@
 import ../rules/depth { Depth, deepest }
 import ../rules/hunt { Hunt }
+import ../rules/score { score }
 import ./camera { Camera }
 
 fn numbers_shown(depth: Depth, ring: Ring) -> List<(Int, Int)> {
-  scene = Scene { camera: Camera(900.0, 700.0, depth, 0), depth, is_sounding: false, hunt: Hunt() }
+  camera = Camera(900.0, 700.0, depth, 0)
+  scene = Scene { camera, depth, is_sounding: false, hunt: Hunt(), piece: score }
   beads_in_view(scene, ring).map(bead => (bead.tick, number_of(bead.note)))
 }
 

@@ -2,7 +2,6 @@
 import browser
 import math { pi, tau }
 import ../rules/ring { Ring }
-import ../rules/score { score }
 import ./camera { Circle }
 import ./ink { Pen, fill_circle, fill_dome, fill_glow, stroke_circle, tint }
 import ./scene { Scene }
@@ -67,7 +66,7 @@ fn swell_of(scene: Scene, ring: Ring, beat: Int) -> F64 {
 // An arc brightens from each ornament to the note that it lands on. It goes over the top if the
 // ornament is the higher of the two, and underneath if it's the lower.
 fn draw_lead(pen: Pen, scene: Scene, ring: Ring, beat: Int) {
-  melody = score.melody(ring)
+  melody = scene.piece.melody(ring)
   is_from_above = melody[beat] > melody[(beat + 1) % ring.beats]
   circle = scene.camera.gap_after(ring, beat)
   from = scene.camera.point_of(beat * ring.spacing)

@@ -1,11 +1,12 @@
 // Everything that the picture depends on.
 import ../rules/depth { Depth, cycle_ms, one_ring, presence }
 import ../rules/hunt { Hunt }
+import ../rules/piece { Piece }
 import ../rules/playhead { cycle_length, tick_length }
 import ../rules/ring { Ring, ticks_per_cycle }
 import ./camera { Camera }
 
-pub data Scene { camera: Camera, depth: Depth, is_sounding: Bool, hunt: Hunt }
+pub data Scene { camera: Camera, depth: Depth, is_sounding: Bool, hunt: Hunt, piece: Piece }
 
 // How fully a ring has come in, from 0 to 1.
 pub fn Scene.presence(self, ring: Ring) -> F64 { F64(presence(ring, @depth)) / F64(one_ring) }

@@ -1,5 +1,5 @@
 // How a note is written. Javanese musicians number the five tones 1, 2, 3, 5 and 6, and put a dot
-// under or over the number for the octave below or above.
+// under or over the number for each octave below or above.
 import ./piece { Note }
 
 const tones_per_octave = 5

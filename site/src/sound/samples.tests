@@ -1,7 +1,6 @@
 import ../rules/depth { beat_seconds, deepest }
-import ../rules/motif { Motif }
-import ../rules/ring { Ring }
-import ../rules/score { score }
+import ../rules/motif { Motif, shape }
+import ../rules/ring { Ring, outermost_ring }
 import ./mix { flute_tone }
 import ./tuning { Tuning }
 import ./voices { voice_of }
@@ -56,11 +55,14 @@ test "the flute is in tune with the bronze, and holds its note" {
 
 // A higher note plays the same breath faster. Once it's damped, it takes most of its length to
 // fade.
-test "the flute has breath enough for every note of every motif, at the slowest tempo" {
+test "the flute has breath enough for every motif at its highest, and at the slowest tempo" {
   seconds = F64(breath_of_flute(100.0).size) / 100.0
   (motif, tuning) = (each(Motif.all), each(Tuning.all))
-  for tick in motif.ticks() {
-    tone = flute_tone(score.note_at(motif.ring, tick), beat_seconds(motif.ring, deepest), tuning)
+
+  // The highest that a motif can land is a step above the middle 6 for each ring inside the gongs.
+  landing = 5 + Int(outermost_ring(motif.end()))
+  for steps in shape(motif) {
+    tone = flute_tone(landing + steps, beat_seconds(motif.ring, deepest), tuning)
     expect seconds / tone.ratio > 1.75 * tone.seconds
   }
 }

@@ -21,7 +21,7 @@ pub fn Tuning.ratio(self, note: Note) -> F64 {
 }
 
 test "each step goes up, and five of them make an octave" {
-  (tuning, note) = (each(Tuning.all), each(-6..11))
+  (tuning, note) = (each(Tuning.all), each(-7..12))
   expect tuning.ratio(note) < tuning.ratio(note + 1)
   expect tuning.ratio(note + 5).is_near(2.0 * tuning.ratio(note), 1e-9)
 }

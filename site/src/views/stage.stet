@@ -1,5 +1,6 @@
 // The picture of the rings.
 import browser
+import ../composer
 import ../hands
 import ../hunter
 import ../picture/camera { Camera }
@@ -35,5 +36,5 @@ fn keep_painted(canvas: HTMLCanvasElement) {
 fn scene_for(width: F64, height: F64) -> Scene {
   depth = player.playhead.depth
   camera = Camera(width, height, depth, player.playhead.place())
-  Scene { camera, depth, is_sounding: player.is_sounding, hunt: hunter.hunt }
+  Scene { camera, depth, is_sounding: player.is_sounding, hunt: hunter.hunt, piece: composer.piece }
 }

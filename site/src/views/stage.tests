@@ -1,5 +1,5 @@
 import test_tabs { BrowserTab, TestColor, css, wait }
-import ../helpers { Ear, open_page, open_page_having_caught, pause, settle }
+import ../helpers { Ear, open_page, open_page_having_caught, open_page_with_piece, pause, settle }
 import ../sound/speaker { Speaker }
 
 with test_tabs, Speaker = Ear {}
@@ -56,6 +56,30 @@ test "an ornament's arc goes outside the track if it falls to its note, and insi
   outer = color_at(tab, degrees, 0.4966 * radius).a
   inner = color_at(tab, degrees, -0.3318 * radius).a
   expect if does_fall { outer > inner + 30 } else { inner > outer + 30 }
+}
+
+// The great gong's neighbor is as high or as low as a note can be, and is turned to the needle.
+test "a note two octaves from the middle has two dots" {
+  set_time_limit(2m)
+  (record, up) = each(
+    (`{"gongs": [0, 5, 5, 2], "flipped": [64, 32, 8, 2]}`, 1.0),
+    (`{"gongs": [0, 0, 5, 2], "flipped": [16, 4, 1]}`, -1.0),
+  )
+
+  tab = open_page_with_piece(record)
+  tab.resize(1280, 1000, pixel_ratio: 2.0)
+  tab.press("8")
+  settle()
+  tab.click("Play")
+  wait(50ms)
+  pause(tab)
+  wait(1s)
+
+  // The bead's radius is 13.2 pixels, and the needle is a twentieth of the way up from the middle.
+  box = tab.bounding_box(css("canvas"))
+  (x, y) = (box.width / 2.0, 0.45 * box.height - 8.7 * up)
+  expect [-2.3, 0.0, 2.3].map(across => tab.color_at(css("canvas"), x + across, y).g < 60)
+    == [true, false, true]
 }
 
 fn is_firefly_colored(color: TestColor) -> Bool { color.g > 150 and color.g > color.r - 30 }
