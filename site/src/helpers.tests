@@ -45,6 +45,22 @@ pub fn open_page() -> BrowserTab {
   tab
 }
 
+pub fn open_compose() -> BrowserTab {
+  tab = open_page()
+  tab.click("Compose")
+  tab
+}
+
+// The row's numbers and dots as they're drawn, written as in `tune_of`.
+pub fn row_of(tab: BrowserTab) -> Text {
+  numbers = tab.texts(css(".notes .bead"))
+  List.filled_by(numbers.size, i => {
+    dots = ".notes li:nth-child({i + 1}) .dots"
+    (below, above) = (tab.count(css("{dots}.low i")), tab.count(css("{dots}:not(.low) i")))
+    numbers[i] + "L".repeat(below) + "H".repeat(above)
+  }).join(" ")
+}
+
 // Opens the page for someone who has already caught these motifs, such as `"frog", "moth"`.
 pub fn open_page_having_caught(motifs: Str) -> BrowserTab {
   open_page_with("hunt", "\{\"found\": [{motifs}]}")

@@ -7,7 +7,8 @@ aside {
   background: var(--panel);
 }
 
-aside :global([role="tablist"]) { margin: 0 1.25rem }
+aside :global([role="tablist"]) { flex-wrap: wrap; gap: 0; margin: 0 0.75rem }
+aside :global([role="tab"]) { flex: auto; justify-content: center; padding-inline: 0.125rem }
 
 .sheet { margin: 0; padding: 1rem 1.25rem; overflow-y: auto }
 .sheet :global(.lede) { margin: 0 0 1rem; color: var(--faint); font-size: 0.875rem; outline: none }

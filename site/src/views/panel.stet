@@ -5,10 +5,11 @@ import ../favorites
 import ../rules/motif { Motif }
 import ./about { About }
 import ./bookmark_list { BookmarkList }
+import ./compose { Compose }
 import ./motifs { Motifs }
 import ./sound_settings { SoundSettings }
 
-type Tab = motifs | bookmarks | about
+type Tab = motifs | bookmarks | compose | about
 
 pub view Panel() {
   var selected = Tab.motifs
@@ -25,6 +26,7 @@ pub view Panel() {
         match tab {
           :motifs => "Motifs {hunter.hunt.found.size}/{Motif.all.size}"
           :bookmarks => "Bookmarks {favorites.bookmarks.all.size}"
+          :compose => "Compose"
           :about => "About"
         }
       }
@@ -33,6 +35,7 @@ pub view Panel() {
       match @selected {
         :motifs => <Motifs/>
         :bookmarks => <BookmarkList/>
+        :compose => <Compose/>
         :about => <About/>
       }
     </tabs.Panel>

@@ -1,0 +1,30 @@
+// The Compose tab, which has a row of the notes of the ring that the dial names.
+import icons { Icon }
+import ../player
+import ../rules/depth { nearest_ring }
+import ../rules/row { Row }
+import ./notes { Notes }
+
+pub view Compose() {
+  live ring = nearest_ring(player.playhead.depth)
+  var row = Row.holding(@ring, player.playhead.tick())
+
+  task follow_ring {
+    restart on @ring
+
+    @row = Row.holding(@ring, player.playhead.tick())
+  }
+
+  is_whole_cycle = @row.size() == @row.ring.beats
+
+  <h2 id="row-title" aria-live="polite">{@row.title()}</h2>
+  <div class="buttons">
+    <button class="ghost" disabled={is_whole_cycle} on.click={@row = @row.earlier()}>
+      <Icon name={icons.chevron_left}/>"Earlier"
+    </button>
+    <button class="ghost" disabled={is_whole_cycle} on.click={@row = @row.later()}>
+      "Later"<Icon name={icons.chevron_right}/>
+    </button>
+  </div>
+  <Notes row={@row}/>
+}

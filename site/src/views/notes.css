@@ -1,0 +1,42 @@
+/* Sixteen notes are too many for one line of a phone, so they take two. */
+.notes {
+  display: flex;
+  flex-wrap: wrap;
+  justify-content: center;
+  margin: 0 max(-0.75rem, 50% - 14rem);
+  padding: 0;
+  list-style: none;
+}
+
+li { width: 12.5%; margin: 0 }
+
+.note {
+  display: grid;
+  grid-template-columns: 100%;
+  justify-items: center;
+  gap: 0.25rem;
+  width: 100%;
+  padding: 0.3125rem 0 0.1875rem;
+  border-radius: 0.6rem;
+}
+
+.note:hover { background: #ffffff12 }
+.note[aria-current="true"] { background: #fff4dc26; box-shadow: inset 0 -2px var(--ivory) }
+
+.bead {
+  position: relative;
+  display: grid;
+  place-items: center;
+  width: min(2.25rem, 86%);
+  aspect-ratio: 1;
+  border-radius: 50%;
+  background: radial-gradient(circle at 32% 30%, hsl(var(--hue) 78% 86%), hsl(var(--hue) 78% 56%) 80%);
+  color: #190d0a;
+  font: 600 1.0625rem / 1 system-ui, sans-serif;
+}
+
+.dots { position: absolute; top: calc(50% - 0.8125rem); display: flex; gap: 2px }
+.dots.low { top: auto; bottom: calc(50% - 0.8125rem) }
+.dots i { border: 2px solid; border-radius: 50% }
+
+small { display: flex; align-items: center; gap: 1px; color: var(--faint); font-size: 0.6875rem }
