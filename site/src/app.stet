@@ -8,6 +8,7 @@ import ./player
 import ./rules/playhead { Playhead }
 import ./sound/speaker { Speaker }
 import ./sound/web_audio { WebAudio }
+import ./views/compose
 import ./views/dial { Dial }
 import ./views/guide { Guide }
 import ./views/motifs
@@ -17,13 +18,14 @@ import ./views/transport { Transport }
 
 with Speaker = WebAudio {}
 
-// Zooming never loses the listener's place. Only a drag, the arrow keys and Visit turn the ring,
-// only the clock plays it on, and nothing starts it afresh.
+// Zooming never loses the listener's place. Only a drag, the arrow keys, Visit and "Play from here"
+// turn the ring, only the clock plays it on, and nothing starts it afresh.
 claim never uses Playhead.turn_by except [
   hands.drag,
   hands.keep_slip,
   keyboard.turn,
   motifs.VisitButton,
+  compose.PlayFromButton,
 ]
 
 claim before keyboard.turn(_) { keyboard.shortcut_for returned some(:back | :forward) }

@@ -30,12 +30,16 @@ pub fn flute_pitches(heard: [Heard]) -> List<F64> {
 // What an instrument played, as in "6L 3 2HH", where L is a dot below and H is one above. Sléndro's
 // steps are nearly even, so a pitch can be rounded to its note.
 pub fn tune_of(heard: [Heard], part: Part) -> Text {
-  heard.filter(it => it.tone.part == part).sorted_by(it => it.ms).map(it => {
-    above_middle_1 = (5.0 * it.tone.ratio.log2()).round().to_int_clamped() - 1
-    octave = above_middle_1.floor_div(5)
-    dots = "L".repeat(max(-octave, 0)) + "H".repeat(max(octave, 0))
-    "{[1, 2, 3, 5, 6][above_middle_1.floor_mod(5)]}{dots}"
-  }).join(" ")
+  heard
+    .filter(it => it.tone.part == part)
+    .sorted_by(it => it.ms)
+    .map(it => {
+      above_middle_1 = (5.0 * it.tone.ratio.log2()).round().to_int_clamped() - 1
+      octave = above_middle_1.floor_div(5)
+      dots = "L".repeat(max(-octave, 0)) + "H".repeat(max(octave, 0))
+      "{[1, 2, 3, 5, 6][above_middle_1.floor_mod(5)]}{dots}"
+    })
+    .join(" ")
 }
 
 // Few frames make a long wait quick, and the music mustn't depend on them.
@@ -54,11 +58,13 @@ pub fn open_compose() -> BrowserTab {
 // The row's numbers and dots as they're drawn, written as in `tune_of`.
 pub fn row_of(tab: BrowserTab) -> Text {
   numbers = tab.texts(css(".notes .bead"))
-  List.filled_by(numbers.size, i => {
-    dots = ".notes li:nth-child({i + 1}) .dots"
-    (below, above) = (tab.count(css("{dots}.low i")), tab.count(css("{dots}:not(.low) i")))
-    numbers[i] + "L".repeat(below) + "H".repeat(above)
-  }).join(" ")
+  List
+    .filled_by(numbers.size, i => {
+      dots = ".notes li:nth-child({i + 1}) .dots"
+      (below, above) = (tab.count(css("{dots}.low i")), tab.count(css("{dots}:not(.low) i")))
+      numbers[i] + "L".repeat(below) + "H".repeat(above)
+    })
+    .join(" ")
 }
 
 // Opens the page for someone who has already caught these motifs, such as `"frog", "moth"`.

@@ -117,6 +117,15 @@ pub fn visit(motif: Motif) {
   play()
 }
 
+// Plays from a beat, at the present depth. It plucks nothing on the way there.
+pub fn play_from(tick: Tick) {
+  claim never uses Playhead.zoom_to
+
+  catch_up()
+  @playhead.turn_by(@playhead.distance_to(tick))
+  play()
+}
+
 // The flute plays a motif alone, slowly enough to remember, while the piece waits.
 pub action preview(motif: Motif) {
   restart if running
@@ -185,7 +194,8 @@ fn strike(tick: Tick, due_us: Int) {
   claim after strokes_at(_, _, _) returned strokes { strokes.is_empty() or Speaker.play called }
 
   depth = @playhead.depth
-  var tones = strokes_at(composer.piece, tick, depth).map(stroke => tone_for(stroke, depth, settings.tuning))
+  var tones =
+    strokes_at(composer.piece, tick, depth).map(stroke => tone_for(stroke, depth, settings.tuning))
   if hunter.hunt.sung_at(tick, depth) is some(motif) {
     note = composer.piece.note_at(motif.ring, tick)
     tones.push(flute_tone(note, beat_seconds(motif.ring, depth), settings.tuning))

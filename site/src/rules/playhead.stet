@@ -163,6 +163,25 @@ pub fn Playhead.turn_by(edit self, distance: Int, pluck_us: Int? = none) -> igno
   pluck
 }
 
+// How far to turn so that Play begins with this tick. Going forward keeps what's already cued, and
+// if the needle is on the tick, which may have been heard, it goes right round.
+pub fn Playhead.distance_to(self, tick: Tick) -> Int {
+  cycle_length - (@position - tick * tick_length).floor_mod(cycle_length)
+}
+
+// After that turn the tick is at the needle, and it's the next to be cued unless it's on its way.
+pub proof fn plays_from(playhead: Playhead, tick: Tick) {
+  spec turned = turned_to(playhead, tick)
+  claim turned.position.floor_mod(cycle_length) == tick * tick_length
+  claim turned.next_cue * tick_length == turned.position
+    or playhead.position < turned.position < playhead.struck_up_to * tick_length
+}
+
+fn turned_to(take playhead: Playhead, tick: Tick) -> Playhead {
+  playhead.turn_by(playhead.distance_to(tick))
+  playhead
+}
+
 // The furthest on of a ring's beads that lie between two positions, counted as `next_cue` is.
 fn bead_between(from: Int, to: Int, ring: Ring) -> Int? {
   claim if result is some(count) { min(from, to) < count * tick_length <= max(from, to) }

@@ -22,9 +22,14 @@ pub view Compose() {
     <button class="ghost" disabled={is_whole_cycle} on.click={@row = @row.earlier()}>
       <Icon name={icons.chevron_left}/>"Earlier"
     </button>
+    <PlayFromButton row={@row}/>
     <button class="ghost" disabled={is_whole_cycle} on.click={@row = @row.later()}>
       "Later"<Icon name={icons.chevron_right}/>
     </button>
   </div>
   <Notes row={@row}/>
+}
+
+view PlayFromButton(row: Row) {
+  <button on.click={player.play_from(row.start)}>"Play from here"</button>
 }

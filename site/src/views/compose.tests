@@ -1,5 +1,7 @@
 import test_tabs { BrowserTab, css, wait }
-import ../helpers { Ear, degrees, open_compose, open_page, row_of, settle, text_of }
+import ../helpers {
+  Ear, degrees, heard_from, open_compose, open_page, pause, row_of, settle, text_of, tune_of,
+}
 import ../sound/speaker { Speaker }
 
 with test_tabs, Speaker = Ear {}
@@ -41,6 +43,48 @@ test "opening the tab or changing ring finds the needle, and otherwise the row s
   tab.click("Compose")
   expect text_of(tab, "#row-title") == "Bonang, beats 49 to 64"
   expect degrees(tab) == 348.8 and Speaker.heard.is_empty()
+}
+
+test "Earlier pages round the cycle, and Play from here begins with the row's first beat" {
+  set_time_limit(2m)
+  tab = open_compose()
+  tab.click("Saron, 32 beats")
+  settle()
+  tab.click("Earlier")
+  expect text_of(tab, ".beat, #row-title") == "Beat 1 of 32 | Saron, beats 17 to 32"
+  tab.click("Play from here")
+  wait(2s)
+  expect tune_of(Speaker.heard, :struck(:saron)) == "6 3 5 2" and beat_at_needle(tab) == "20"
+  expect tune_of(Speaker.heard, :struck(:gong)) == "6"
+  expect heard_from(Speaker.heard, :gong)[0].ms == heard_from(Speaker.heard, :saron)[0].ms
+  wait(10s)
+  expect text_of(tab, ".depth, #row-title") == "Depth 4.0 | Saron, beats 17 to 32"
+  expect beat_at_needle(tab) == ""
+}
+
+// From the slenthem's last beat, the great gong is cued after 725 ms, and due after 875.
+test "while it plays, Play from here neither skips the first beat nor doubles a cued one" {
+  set_time_limit(2m)
+  (time, gongs) = each((333ms, "6L"), (810ms, "6L"), (933ms, "6L 6L"))
+  tab = open_compose()
+  for _ in 0..2 { tab.press_in("Play", "left") }
+  tab.click("Play")
+  wait(time)
+  tab.click("Play from here")
+  wait(1s)
+  expect tune_of(Speaker.heard, :struck(:slenthem)) == "5L {gongs} 1"
+}
+
+test "Play from here plays the first beat again if the music stopped exactly on it" {
+  tab = open_compose()
+  for _ in 0..2 { tab.press_in("Play", "left") }
+  tab.click("Play")
+  wait(730ms)
+  pause(tab)
+  expect degrees(tab) == 0.0 and tune_of(Speaker.heard, :struck(:slenthem)) == "5L 6L"
+  tab.click("Play from here")
+  wait(1s)
+  expect tune_of(Speaker.heard, :struck(:slenthem)) == "5L 6L 6L 1"
 }
 
 test "on a phone or a desktop, the tabs and the row fit, and a finger can tell the notes apart" {

@@ -18,6 +18,7 @@ view Beat(ring: Ring, tick: Tick) {
 
   beat = ring.beat_at(tick) + 1
   note = composer.piece.note(tick)
+
   <li style.--hue={hue_of(outermost_ring(tick))}>
     <button
       class="plain note"
