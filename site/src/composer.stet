@@ -1,6 +1,10 @@
 // The listener's piece, which is kept in her browser.
 import storage
-import ./rules/composition { Composition }
+import ./rules/composition { Composition, Move }
+import ./rules/ring { Tick }
 
 live saved = storage.slot("piece", Composition.original())
-pub live piece = @saved.value.piece()
+pub live composition = @saved.value
+pub live piece = @composition.piece()
+
+pub fn apply(move: Move, tick: Tick) { @saved.change(it => it.apply(move, tick)) }

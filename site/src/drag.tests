@@ -1,6 +1,6 @@
 // What's heard when the ring is turned while it plays. The slenthem's second beat is due at 875 ms.
 import test_tabs { wait }
-import ./helpers { Ear, Hand, Heard, heard_from, open_page, settle }
+import ./helpers { Ear, Hand, Heard, heard_from, open_compose, open_page, press_note, settle }
 import ./rules/ring { Ring }
 import ./sound/speaker { Speaker }
 
@@ -80,4 +80,14 @@ test "after the right arrow, no beat overtakes one that was cued before it" {
   wait(300ms)
   heard = heard_from(Speaker.heard, :gambang)
   for i in 1..heard.size { expect heard[i - 1].ms < heard[i].ms }
+}
+
+test "a pluck sounds the note that she has composed" {
+  tab = open_compose()
+  wait(1s)
+  press_note(tab, 2)
+  Speaker.heard = []
+  Hand.mouse.press(tab, 0.0, -150.0)
+  Hand.mouse.move(tab, -80.0, -150.0)
+  expect pitches(Speaker.heard, :slenthem) == [1.51]
 }

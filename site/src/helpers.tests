@@ -67,6 +67,11 @@ pub fn row_of(tab: BrowserTab) -> Text {
     .join(" ")
 }
 
+// Presses the row's first, second or later note.
+pub fn press_note(tab: BrowserTab, place: Int) {
+  tab.click(css(".notes li:nth-child({place}) .note"))
+}
+
 // Opens the page for someone who has already caught these motifs, such as `"frog", "moth"`.
 pub fn open_page_having_caught(motifs: Str) -> BrowserTab {
   open_page_with("hunt", "\{\"found\": [{motifs}]}")

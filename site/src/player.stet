@@ -6,14 +6,17 @@ import ./rules/depth {
 }
 import ./rules/motif { Motif }
 import ./rules/playhead { Cue, Playhead, notice_ms, tick_length }
-import ./rules/ring { Tick }
-import ./rules/stroke { strokes_at }
+import ./rules/ring { Ring, Tick }
+import ./rules/stroke { Stroke, strokes_at }
 import ./settings
 import ./sound/mix { flute_tone, tone_for }
 import ./sound/speaker { Speaker }
 
 // A visit starts this far before its motif, which gives the zoom time to arrive.
 const run_up_ticks = 16
+
+// Notes may be pressed this quickly, and the speaker shouldn't leave any out as too crowded.
+const press_gap_us = 40_000
 
 // The piece opens with three rings, so there's a tune to hear and somewhere to go either way.
 const opening = Playhead(depth_of(:slenthem))
@@ -140,6 +143,15 @@ pub action preview(motif: Motif) {
   }
 
   @previewed = none
+}
+
+// While paused, a note that she has changed sounds once, on this ring's instrument alone.
+pub fn audition(ring: Ring, tick: Tick) {
+  if @is_playing { return }
+  wake_speaker()
+  stroke = Stroke { ring, note: composer.piece.note(tick), presence: one_ring }
+  now_us = clock_ms() * 1000
+  Speaker.play([tone_for(stroke, depth_of(ring), settings.tuning)], now_us, now_us, press_gap_us)
 }
 
 fn end_preview() {

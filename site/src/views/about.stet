@@ -17,6 +17,16 @@ pub view About() {
       "A new note is always one step from its parent's next. Its bright arc shows where it lands: "
       "over the top if it falls, and underneath if it rises."
     </p>
+    <h2>"Composing"</h2>
+    <p>
+      "The Compose tab has the notes of the ring that you're in. Raise or lower a gong by its "
+      "arrows. Press any other note to flip it to the other side of the note that it lands on. The "
+      "finer notes that lead up to it move too."
+    </p>
+    <p>
+      "A white circle marks what you've changed. A motif's first seven notes are locked, and it "
+      "moves whole with its last. Your piece is kept in this browser."
+    </p>
     <h2>"Getting around"</h2>
     <p>
       "Scroll or pinch to zoom, and drag to turn the ring. The keys 1 to 8 go straight to a ring."

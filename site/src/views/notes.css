@@ -2,7 +2,9 @@
 .notes {
   display: flex;
   flex-wrap: wrap;
+  align-items: center;
   justify-content: center;
+  row-gap: 0.375rem;
   margin: 0 max(-0.75rem, 50% - 14rem);
   padding: 0;
   list-style: none;
@@ -20,7 +22,7 @@ li { width: 12.5%; margin: 0 }
   border-radius: 0.6rem;
 }
 
-.note:hover { background: #ffffff12 }
+.note:hover, .arrow:enabled:hover { background: #ffffff12 }
 .note[aria-current="true"] { background: #fff4dc26; box-shadow: inset 0 -2px var(--ivory) }
 
 .bead {
@@ -40,3 +42,21 @@ li { width: 12.5%; margin: 0 }
 .dots i { border: 2px solid; border-radius: 50% }
 
 small { display: flex; align-items: center; gap: 1px; color: var(--faint); font-size: 0.6875rem }
+
+.changed .bead { box-shadow: 0 0 0 1px var(--panel), 0 0 0 3px var(--ivory) }
+.locked small { color: var(--firefly) }
+
+.arrow {
+  display: grid;
+  place-content: center;
+  width: 100%;
+  height: 2.75rem;
+  padding: 0;
+  border-radius: 0.6rem;
+  color: var(--gold);
+  font-size: 1.25rem;
+}
+
+.arrow:disabled { opacity: 0.25 }
+
+.refusal { min-height: 1.3em; margin: 0; font: italic 1rem / 1.3 var(--font-heading); text-align: center }

@@ -1,5 +1,8 @@
 import test_tabs { BrowserTab, TestColor, css, wait }
-import ../helpers { Ear, open_page, open_page_having_caught, open_page_with_piece, pause, settle }
+import ../helpers {
+  Ear, open_compose, open_page, open_page_having_caught, open_page_with_piece, pause, press_note,
+  settle,
+}
 import ../sound/speaker { Speaker }
 
 with test_tabs, Speaker = Ear {}
@@ -56,6 +59,19 @@ test "an ornament's arc goes outside the track if it falls to its note, and insi
   outer = color_at(tab, degrees, 0.4966 * radius).a
   inner = color_at(tab, degrees, -0.3318 * radius).a
   expect if does_fall { outer > inner + 30 } else { inner > outer + 30 }
+}
+
+test "a flip redraws the bead and its arc at once, while the picture stands still" {
+  tab = open_compose()
+  wait(1s)
+  radius = 0.32 * tab.bounding_box(css("canvas")).height
+
+  // The kempul's last note goes from 1 to the low 5, which has a dot 8.5 pixels under its middle.
+  expect color_at(tab, 315.0, -12.0, to_the_right: -8.5).r > 200
+  press_note(tab, 15)
+  wait(500ms)
+  expect color_at(tab, 315.0, -12.0, to_the_right: -8.5).r < 100
+  expect color_at(tab, 337.5, -0.3318 * radius).a > color_at(tab, 337.5, 0.4966 * radius).a + 30
 }
 
 // The great gong's neighbor is as high or as low as a note can be, and is turned to the needle.

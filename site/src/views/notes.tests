@@ -1,0 +1,124 @@
+import test_tabs { BrowserTab, css, wait }
+import ../helpers {
+  Ear, degrees, heard_from, open_compose, press_note, row_of, settle, text_of, tune_of,
+}
+import ../sound/speaker { Speaker }
+
+with test_tabs, Speaker = Ear {}
+
+fn go_to(tab: BrowserTab, ring: Ring) {
+  tab.press("{Int(ring) + 1}")
+  wait(2s)
+}
+
+test "a pressed ornament flips and sounds once, and the finer rings bend to it" {
+  tab = open_compose()
+  tab.click("Beat 2, middle 1")
+  wait(1s)
+  expect tab.is_visible("Beat 2, middle 3, changed") and text_of(tab, ".changed small") == "2"
+  expect tune_of(Speaker.heard, :struck(:slenthem)) == "3" and Speaker.heard.size == 1
+  expect tab.is_visible("Play") and degrees(tab) == 0.0
+  go_to(tab, :saron)
+  expect row_of(tab).starts_with("6L 5 3 1 ") and text_of(tab, ".changed small") == "3"
+  press_note(tab, 3)
+  expect row_of(tab).starts_with("6L 2 1 1 ") and tab.count(css(".changed")) == 0
+  expect tune_of(Speaker.heard, :struck(:saron)) == "1" and Speaker.heard.size == 2
+}
+
+test "a gong goes from low 6 to middle 6, and carries the moth with it" {
+  tab = open_compose()
+  expect tab.is_disabled("Lower the gong on beat 1") and tab.is_disabled("Raise the gong on beat 9")
+  tab.click("Raise the gong on beat 1")
+  expect row_of(tab) == "1 1 2 5 3 3 5 5 6 5 3 3 2 1 2 6L" and text_of(tab, ".changed small") == "1"
+  tab.click("Lower the gong on beat 9")
+  expect row_of(tab) == "1 1 2 5 3 2 3 3 5 5 3 3 2 1 2 6L"
+  expect tune_of(Speaker.heard, :struck(:slenthem)) == "1 5" and Speaker.heard.size == 2
+  tab.click("Motifs 0/7")
+  tab.click("Hear motif 7")
+  wait(2500ms)
+  expect tune_of(Speaker.heard, :flute) == "1 2 6L 1 3L 5L 1 6L"
+}
+
+test "a motif's first seven notes are locked, and the one before them isn't" {
+  tab = open_compose()
+  expect text_of(tab, ".locked small") == "4 | 6 | 7 | 8 | 12"
+  press_note(tab, 5)
+  expect text_of(tab, ".refusal") == "Use a gong's arrows to raise or lower it."
+  tab.click("Beat 6, middle 3, locked")
+  expect text_of(tab, ".refusal") == "That note belongs to a motif."
+  expect row_of(tab) == "6L 1 2 5 3 3 5 5 6 5 3 3 2 6L 1 5L" and Speaker.heard.is_empty()
+  go_to(tab, :bonang)
+  tab.click("Later")
+  tab.click("Beat 18, middle 1")
+  expect tab.is_visible("Beat 18, middle 3, changed") and text_of(tab, ".refusal") == ""
+}
+
+test "a motif moves with its last note, and is still sung and caught" {
+  set_time_limit(2m)
+  tab = open_compose()
+  press_note(tab, 3)
+  expect row_of(tab).starts_with("6L 3 5 5 ")
+  go_to(tab, :gender)
+  tab.click("Play")
+  wait(4600ms)
+  expect tune_of(Speaker.heard, :flute) == "1 2 5 3 1H 6 6 5"
+  tab.click("Catch")
+  expect text_of(tab, ".advice") == "Caught! The heron. 6 to go."
+  expect text_of(tab, ".locked small") == "10 | 11 | 12 | 13 | 14 | 15 | 16"
+  Speaker.heard = []
+  tab.click("Motifs 1/7")
+  tab.click("Hear motif 3")
+  wait(2300ms)
+  expect tune_of(Speaker.heard, :flute) == "5 3 6 5 1 2 5 3"
+}
+
+test "as it plays, a change reaches the beats that aren't cued yet, and none is out of time" {
+  set_time_limit(2m)
+  (time, second) = each((400ms, "3"), (800ms, "1"))
+  tab = open_compose()
+  tab.click("Play")
+  wait(time)
+  press_note(tab, 2)
+
+  // A hidden tab paints nothing, which makes the wait quick.
+  tab.hide()
+  wait(17s - time)
+  expect tune_of(Speaker.heard, :struck(:slenthem))
+    == "6L {second} 2 5 3 3 5 5 6 5 3 3 2 6L 1 5L 6L 3 2 5"
+  for i, it in heard_from(Speaker.heard, :slenthem) {
+    expect (it.ms - Speaker.heard[0].ms).is_near(875.0 * F64(i), 2.0)
+  }
+}
+
+// The heron's last note is the kempul's second, which is due after 4,500 ms.
+test "a cued beat keeps its old note in every ring and the flute" {
+  set_time_limit(2m)
+  tab = open_compose()
+  tab.press("6")
+  settle()
+  tab.click("Later")
+  tab.click("Play")
+  wait(4450ms)
+  press_note(tab, 1)
+  wait(500ms)
+  beat = Speaker.heard.filter(it => (it.ms - Speaker.heard[0].ms).is_near(4_500.0, 2.0))
+  expect beat.map(it => it.tone.ratio.round_to(2)) == [1.32; 6] and beat[5].tone.part == :flute
+  expect tab.is_visible("Beat 17, middle 5, changed")
+}
+
+test "the highest note has two dots, and sounds two octaves and two steps up" {
+  set_time_limit(2m)
+  tab = open_compose()
+  for _ in 0..2 { tab.click("Raise the gong on beat 5") }
+  for ring in [Ring.kempul, :slenthem, :bonang, :peking] {
+    go_to(tab, ring)
+    press_note(tab, 2)
+  }
+
+  go_to(tab, :gambang)
+  expect row_of(tab).starts_with("6L 2HH 1HH 1HH 6H ") and tab.is_visible("Beat 2, very high 2")
+  tab.click("Play")
+  wait(300ms)
+  heard = heard_from(Speaker.heard, :gambang)
+  expect (heard[1].tone.ratio / heard[0].tone.ratio).round_to(2) == 5.27
+}
