@@ -37,13 +37,15 @@ pub fn Composition.allows(self, move: Move, tick: Tick) -> Bool {
 }
 
 // A move that isn't allowed changes nothing.
-pub fn Composition.apply(edit self, move: Move, tick: Tick) {
-  if not @allows(move, tick) { return }
+pub fn Composition.after(take self, move: Move, tick: Tick) -> Composition {
+  if not @allows(move, tick) { return self }
   match move {
     :raise => @gongs[Ring.gong.beat_at(tick)] += 1
     :lower => @gongs[Ring.gong.beat_at(tick)] -= 1
     :flip => if @flipped.has(tick) { @flipped.swap_remove(tick) } else { @flipped.add(tick) }
   }
+
+  self
 }
 
 // Whether a gong or an ornament's side differs from the original's.

@@ -2,7 +2,7 @@ import ./motif { Motif, shape }
 
 fn composed(moves: [(Move, Tick)]) -> Composition {
   var composition = Composition.original()
-  for (move, tick) in moves { composition.apply(move, tick) }
+  for (move, tick) in moves { composition = composition.after(move, tick) }
   composition
 }
 
@@ -61,7 +61,7 @@ test "any moves agree with a plain model, keep the motifs, and read back" (press
   var composition = Composition.original(), notes = score.melody(:gambang).list()
   for press in presses {
     tick = press.near.round_down(press.ring.spacing)
-    composition.apply(press.move, tick)
+    composition = composition.after(press.move, tick)
     press_in_model(edit notes, press.move, tick)
   }
 

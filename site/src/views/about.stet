@@ -25,7 +25,8 @@ pub view About() {
     </p>
     <p>
       "A white circle marks what you've changed. A motif's first seven notes are locked, and it "
-      "moves whole with its last. Your piece is kept in this browser."
+      "moves whole with its last. Your piece is kept in this browser. You can undo every change "
+      "since the page opened, or restore the original."
     </p>
     <h2>"Getting around"</h2>
     <p>

@@ -1,6 +1,8 @@
 // The Compose tab, which has a row of the notes of the ring that the dial names.
 import icons { Icon }
+import ../composer
 import ../player
+import ../rules/composition { Composition }
 import ../rules/depth { nearest_ring }
 import ../rules/row { Row }
 import ./notes { Notes }
@@ -28,8 +30,27 @@ pub view Compose() {
     </button>
   </div>
   <Notes row={@row}/>
+  <History/>
 }
 
 view PlayFromButton(row: Row) {
   <button on.click={player.play_from(row.start)}>"Play from here"</button>
+}
+
+view History() {
+  <div class="buttons">
+    <button class="ghost" disabled={not composer.draft.can_undo()} on.click={composer.undo()}>
+      "Undo"
+    </button>
+    <button class="ghost" disabled={not composer.draft.can_redo()} on.click={composer.redo()}>
+      "Redo"
+    </button>
+    <button
+      class="ghost"
+      disabled={composer.composition == Composition.original()}
+      on.click={composer.restore()}
+    >
+      "Restore the original"
+    </button>
+  </div>
 }

@@ -47,6 +47,7 @@ test "a motif's first seven notes are locked, and the one before them isn't" {
   tab.click("Beat 6, middle 3, locked")
   expect text_of(tab, ".refusal") == "That note belongs to a motif."
   expect row_of(tab) == "6L 1 2 5 3 3 5 5 6 5 3 3 2 6L 1 5L" and Speaker.heard.is_empty()
+  expect tab.is_disabled("Undo")
   go_to(tab, :bonang)
   tab.click("Later")
   tab.click("Beat 18, middle 1")
