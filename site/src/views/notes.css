@@ -34,10 +34,10 @@ li { width: 12.5%; margin: 0 }
   border-radius: 50%;
   background: radial-gradient(circle at 32% 30%, hsl(var(--hue) 78% 86%), hsl(var(--hue) 78% 56%) 80%);
   color: #190d0a;
-  font: 600 1.0625rem / 1 system-ui, sans-serif;
+  font: 600 1rem / 1 system-ui, sans-serif;
 }
 
-.dots { position: absolute; top: calc(50% - 0.8125rem); display: flex; gap: 2px }
+.dots { position: absolute; top: calc(50% - 0.875rem); display: flex; gap: 2px }
 .dots.low { top: auto; bottom: calc(50% - 0.8125rem) }
 .dots i { border: 2px solid; border-radius: 50% }
 
