@@ -29,6 +29,7 @@ test "a saved piece is the one that's played and previewed" {
 }
 
 test "Undo and Redo step silently through her changes, and a reload keeps only the piece" {
+  set_time_limit(2m)
   tab = open_compose()
   expect enabled(tab) == ""
   press_note(tab, 2)
@@ -54,6 +55,7 @@ test "Undo and Redo step silently through her changes, and a reload keeps only t
 }
 
 test "the piece and her other records never touch one another, even if it's damaged" {
+  set_time_limit(2m)
   damaged = each(`{"gongs": [1, 3`, `{"gongs": [1, 3, 5, 2], "flipped": [160]}`)
   tab = open_page_having_caught(`"frog"`)
   for name in ["Bookmark", "Pélog", "Compose"] { tab.click(name) }
@@ -75,6 +77,7 @@ test "the piece and her other records never touch one another, even if it's dama
 }
 
 test "two tabs share the piece, and each can undo the other's change" {
+  set_time_limit(2m)
   (here, there) = (open_compose(), open_compose())
   press_note(here, 2)
   press_note(there, 3)

@@ -48,10 +48,11 @@ fn shortcut_for(event: KeyEvent) -> Shortcut? {
   @listener.press(event, @commands + @second_keys + @ring_keys)
 }
 
-// Space presses the button that has the focus, and the arrows work a slider or a row of tabs.
+// Space presses the button that has the focus, and the arrows work a slider or a row of tabs. A
+// group has the focus in place of a button that has just been disabled.
 fn belongs_to_control(event: KeyEvent) -> Bool {
   match event.key {
-    " " => not Window.find("button:focus", "").is_empty()
+    " " => not Window.find("button:focus, [role=group]:focus", "").is_empty()
     "ArrowLeft" | "ArrowRight" => not Window.find("input:focus, [role=tab]:focus", "").is_empty()
     else => false
   }

@@ -1,5 +1,5 @@
 import test_tabs { wait }
-import ./helpers { Ear, degrees, open_page, settle, text_of }
+import ./helpers { Ear, degrees, open_compose, open_page, row_of, settle, text_of }
 import ./sound/speaker { Speaker }
 
 with test_tabs, Speaker = Ear {}
@@ -45,4 +45,43 @@ test "a control that has the focus keeps its own keys" {
   tab.press_in("Depth", "right")
   expect tab.value("Name for depth 3.0") == "b 8 p-c" and tab.is_visible("Play")
   expect text_of(tab, ".depth") == "Depth 3.1" and degrees(tab) == 0.0
+}
+
+test "she can compose by keys alone, and a note keeps the focus through a zoom" {
+  tab = open_page()
+  tab.focus("Motifs 0/7")
+
+  // After the tabs come their panel, Play from here, and the first gong's arrow.
+  for key in ["right", "right", "tab", "tab", "tab", "enter", "tab", "tab", "tab", "space"] {
+    tab.press(key)
+  }
+
+  expect row_of(tab).starts_with("1 3 2 5 ") and tab.is_focused("Beat 2, middle 3, changed")
+  tab.press("4")
+  wait(1s)
+  expect tab.is_focused("Beat 2, middle 5") and tab.is_visible("Play") and degrees(tab) == 0.0
+}
+
+test "one Space too many, on a button that it has disabled, doesn't start the music" {
+  set_time_limit(2m)
+  tab = open_compose()
+  tab.click("Lower the gong on beat 9")
+  for name in [
+    "Undo",
+    "Redo",
+    "Raise the gong on beat 9",
+    "Lower the gong on beat 13",
+    "Restore the original",
+  ] {
+    tab.focus(name)
+    for _ in 0..3 {
+      tab.press("space")
+      wait(500ms)
+    }
+
+    expect tab.is_disabled(name) and tab.is_visible("Play") and degrees(tab) == 0.0
+  }
+
+  tab.press("tab")
+  expect tab.is_focused("Undo")
 }

@@ -37,20 +37,37 @@ view PlayFromButton(row: Row) {
   <button on.click={player.play_from(row.start)}>"Play from here"</button>
 }
 
+table Step | label: Str {
+  undo | "Undo"
+  redo | "Redo"
+  restore | "Restore the original"
+}
+
 view History() {
-  <div class="buttons">
-    <button class="ghost" disabled={not composer.draft.can_undo()} on.click={composer.undo()}>
-      "Undo"
-    </button>
-    <button class="ghost" disabled={not composer.draft.can_redo()} on.click={composer.redo()}>
-      "Redo"
-    </button>
-    <button
-      class="ghost"
-      disabled={composer.composition == Composition.original()}
-      on.click={composer.restore()}
-    >
-      "Restore the original"
-    </button>
+  <div class="buttons" id="history" role="group" aria-label="Your changes" tabindex="-1">
+    for step in Step.all {
+      <button class="ghost" disabled={not is_possible(step)} on.click={take_step(step)}>
+        {step.label}
+      </button>
+    }
   </div>
+}
+
+fn is_possible(step: Step) -> Bool {
+  match step {
+    :undo => composer.draft.can_undo()
+    :redo => composer.draft.can_redo()
+    :restore => composer.composition != Composition.original()
+  }
+}
+
+fn take_step(step: Step) {
+  match step {
+    :undo => composer.undo()
+    :redo => composer.redo()
+    :restore => composer.restore()
+  }
+
+  // A button loses the focus once it's disabled, and then another Space would start the music.
+  if not is_possible(step) { Window.focus("history") }
 }
