@@ -103,6 +103,18 @@ test "the guide gives a newcomer one step at a time" {
     == "Fireflies mark a hidden motif. Zoom in, and listen for a flute."
 }
 
+test "the guide doesn't ask her to zoom in from the deepest ring" {
+  tab = open_page()
+  tab.press("right")
+  tab.click("Play")
+  tab.click("Pause")
+  tab.press("8")
+  settle()
+  expect text_of(tab, ".advice") == "Fireflies mark a hidden motif. Listen for a flute."
+  tab.press("7")
+  expect text_of(tab, ".advice").contains("Zoom in")
+}
+
 test "on a phone or a tablet, nothing spills sideways and the controls are on the first screen" {
   (width, height) = each((320, 568), (390, 844), (844, 390), (820, 1180))
   tab = open_page()

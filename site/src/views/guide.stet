@@ -1,6 +1,7 @@
 // One line over the picture, which says what to try next and what came of it.
 import ../hunter
 import ../player
+import ../rules/depth { nearest_ring }
 
 live advice = next_advice()
 
@@ -17,6 +18,10 @@ fn next_advice() -> Text? {
   if not player.has_played { return "Press Play, with your sound on." }
   if not hunter.hunt.found.is_empty() { return none }
   if not player.has_zoomed { return "Scroll or pinch to zoom in. Drag to turn the ring." }
+  if nearest_ring(player.playhead.goal) == :gambang {
+    return "Fireflies mark a hidden motif. Listen for a flute."
+  }
+
   "Fireflies mark a hidden motif. Zoom in, and listen for a flute."
 }
 
