@@ -5,6 +5,7 @@ import widgets/tooltips
 import ./hands
 import ./keyboard
 import ./player
+import ./rules/depth { depth_of }
 import ./rules/playhead { Playhead }
 import ./sound/speaker { Speaker }
 import ./sound/web_audio { WebAudio }
@@ -44,7 +45,7 @@ view Page() {
   >
     <div class="scene">
       <Stage/>
-      <header>
+      <header class.deep={player.playhead.depth > depth_of(:saron)}>
         <h1>"Circles " <i>"within the"</i> " Gong"</h1>
         <p>"Zoom in, and the music slows down and fills with finer patterns."</p>
       </header>
