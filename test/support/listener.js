@@ -173,6 +173,26 @@
       await touch("pointerup", 1);
     },
 
+    // Saves a record, as another tab would.
+    async store(key, record) {
+      await settle();
+      const newValue = JSON.stringify(record);
+      localStorage.setItem(key, newValue);
+      dispatchEvent(new StorageEvent("storage", { key, newValue, storageArea: localStorage }));
+      await settle();
+    },
+
+    // The loudest sample, for a recording that's too long to hand over whole.
+    async recordPeak() {
+      const sound = await context.startRendering();
+      let most = 0;
+      for (const side of [0, 1]) {
+        for (const sample of sound.getChannelData(side)) most = Math.max(most, Math.abs(sample));
+      }
+
+      return most;
+    },
+
     // What would have come out of the left and right loudspeakers.
     async record() {
       const sound = await context.startRendering();
