@@ -147,6 +147,8 @@ pub action preview(motif: Motif) {
 
 // While paused, a note that she has changed sounds once, on this ring's instrument alone.
 pub fn audition(ring: Ring, tick: Tick) {
+  claim never uses catch_up
+
   if @is_playing { return }
   wake_speaker()
   stroke = Stroke { ring, note: composer.piece.note(tick), presence: one_ring }

@@ -1,9 +1,9 @@
 // The listener's own piece is four gongs, and the ornaments that she has flipped from the sides
 // that they have in the original. Every note follows from those.
 import json { Json }
-import ./motif { is_locked }
-import ./piece { Piece, Side }
-import ./ring { Ring, Tick }
+import ./motif { Motif, is_locked, notes_per_motif, shape }
+import ./piece { Piece, Side, agrees_with_innermost, side_in_melody, side_settles_note }
+import ./ring { Ring, Tick, landing_of, outermost_ring, ticks_per_cycle }
 import ./score { score }
 
 // A gong goes from the low 6 to the middle 6.
@@ -29,6 +29,14 @@ pub fn is_gong(tick: Tick) -> Bool { Ring.gong.has_beat_at(tick) }
 fn can_flip(tick: Tick) -> Bool { not is_gong(tick) and not is_locked(tick) }
 
 pub fn Composition.allows(self, move: Move, tick: Tick) -> Bool {
+  spec is_in_motif = any motif: Motif {
+    any i in 1..=7 { tick == motif.start + i * motif.ring.spacing }
+  }
+
+  claim if move == :flip { result == (tick % 128 != 0 and not is_in_motif) }
+  claim if move == :raise { result == (tick % 128 == 0 and @gongs[tick / 128] != 5) }
+  claim if move == :lower { result == (tick % 128 == 0 and @gongs[tick / 128] != 0) }
+
   match move {
     :raise => is_gong(tick) and @gong_at(tick) < highest_gong
     :lower => is_gong(tick) and @gong_at(tick) > lowest_gong
@@ -38,6 +46,8 @@ pub fn Composition.allows(self, move: Move, tick: Tick) -> Bool {
 
 // A move that isn't allowed changes nothing.
 pub fn Composition.after(take self, move: Move, tick: Tick) -> Composition {
+  claim old @allows(move, tick) or identical(result, old self)
+
   if not @allows(move, tick) { return self }
   match move {
     :raise => @gongs[Ring.gong.beat_at(tick)] += 1
@@ -53,10 +63,98 @@ pub fn Composition.is_changed(self, tick: Tick) -> Bool {
   if is_gong(tick) { @gong_at(tick) != score.note(tick) } else { @flipped.has(tick) }
 }
 
-pub fn Composition.piece(self) -> Piece { Piece(@gongs, gap => @side(gap.tick)) }
+pub fn Composition.piece(self) -> Piece {
+  claim is_piece_of(result, self)
+
+  piece = Piece(@gongs, gap => @side(gap.tick))
+  prove every tick: Tick {
+    if is_gong(tick) { piece.note(tick) == @gong_at(tick) } else { piece.side(tick) == @side(tick) }
+  } by {
+    agrees_with_innermost(piece, :gong, tick)
+    if not is_gong(tick) { side_in_melody(piece, outermost_ring(tick), tick) }
+  }
+
+  piece
+}
+
+spec fn is_piece_of(piece: Piece, composition: Composition) -> Bool {
+  every tick: Tick {
+    if is_gong(tick) {
+      piece.note(tick) == composition.gong_at(tick)
+    } else {
+      piece.side(tick) == composition.side(tick)
+    }
+  }
+}
 
 fn Composition.gong_at(self, tick: Tick) -> Int { @gongs[Ring.gong.beat_at(tick)] }
 
 fn Composition.side(self, tick: Tick) -> Side {
   if (score.side(tick) == :above) == @flipped.has(tick) { :below } else { :above }
+}
+
+// A move takes a gong up or down a step, or an ornament to the other side of its landing. The notes
+// since the previous beat of its outermost ring go with it, and no others.
+pub proof fn moves_carry(
+  composition: Composition,
+  move: Move,
+  at: Tick,
+  before: Piece,
+  after: Piece,
+  tick: Tick,
+) {
+  require composition.allows(move, at)
+  require is_piece_of(before, composition), is_piece_of(after, composition.after(move, at))
+
+  spec steps = match move {
+    :raise => 1
+    :lower => -1
+    :flip => 2 * (before.note(landing_of(at)) - before.note(at))
+  }
+
+  claim after.note(tick) - before.note(tick) == if leads_to(tick, at) { steps } else { 0 }
+
+  decreases Int(outermost_ring(tick))
+
+  leads_by_its_landing(tick, at)
+  if not is_gong(tick) {
+    moves_carry(composition, move, at, before, after, landing_of(tick))
+    side_settles_note(before, tick)
+    side_settles_note(after, tick)
+  }
+}
+
+spec fn leads_to(tick: Tick, at: Tick) -> Bool {
+  (at - tick).floor_mod(ticks_per_cycle) < outermost_ring(at).spacing
+}
+
+proof fn leads_by_its_landing(tick: Tick, at: Tick) {
+  claim leads_to(tick, at) == (tick == at or (not is_gong(tick) and leads_to(landing_of(tick), at)))
+  claim not leads_to(landing_of(at), at)
+}
+
+// Whatever she composes, each motif has its shape, in its own ring and at its own place.
+pub proof fn motifs_survive(composition: Composition, piece: Piece, motif: Motif, i: Int) {
+  require is_piece_of(piece, composition), 0 <= i < notes_per_motif
+
+  spec tick = motif.start + (i + 1) * motif.ring.spacing
+  claim piece.note_at(motif.ring, tick) - piece.note_at(motif.ring, motif.end()) == shape(motif)[i]
+
+  moves_with_last_note(composition, piece, motif, tick)
+  agrees_with_innermost(piece, motif.ring, tick)
+  agrees_with_innermost(piece, motif.ring, motif.end())
+  prove score.note(tick) - score.note(motif.end()) == shape(motif)[i]
+}
+
+proof fn moves_with_last_note(composition: Composition, piece: Piece, motif: Motif, tick: Tick) {
+  require is_piece_of(piece, composition), motif.covers(tick), motif.ring.has_beat_at(tick)
+
+  claim piece.note(tick) - score.note(tick) == piece.note(motif.end()) - score.note(motif.end())
+  decreases motif.end() - tick
+
+  if tick != motif.end() {
+    moves_with_last_note(composition, piece, motif, landing_of(tick))
+    side_settles_note(piece, tick)
+    side_settles_note(score, tick)
+  }
 }

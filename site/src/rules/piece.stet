@@ -1,6 +1,6 @@
 // A piece grows inward from its gongs. Each ring repeats its parent's notes on their shared beats,
 // and puts one ornament in each gap between them.
-import ./ring { Ring, Tick, landing_of, ring_count, ticks_per_cycle }
+import ./ring { Ring, Tick, landing_of, outermost_ring, ring_count, ticks_per_cycle }
 
 // A note is a number of steps up the five-note scale, from the pitch of the great gong.
 pub type Note = Int
@@ -25,9 +25,25 @@ spec fn is_nested(child: [Note], parent: [Note]) -> Bool {
   }
 }
 
+spec fn is_as_chosen(
+  child: [Note],
+  parent: [Note],
+  ring: Ring,
+  choose: pure fn(Gap) -> Side,
+) -> Bool {
+  every beat in 0..parent.size {
+    (from, to) = (parent[beat], parent[(beat + 1) % parent.size])
+    gap = Gap { ring, tick: (2 * beat + 1) * ring.spacing, from, to }
+    (child[2 * beat + 1] > to) == (choose(gap) == :above)
+  }
+}
+
 // The composer only chooses a side for each ornament, so no choice of theirs can break the nesting.
-pub fn Piece.new(gongs: [Note; 4], choose: fn(Gap) -> Side) -> Piece {
+pub fn Piece.new(gongs: [Note; 4], choose: pure fn(Gap) -> Side) -> Piece {
   claim result.melody(:gong) == gongs
+  claim every level in 1..ring_count {
+    is_as_chosen(result.melodies[level], result.melodies[level - 1], Ring.all[level], choose)
+  }
 
   var melodies: List<List<Note>> = [gongs.list()]
   for level in 1..ring_count {
@@ -37,8 +53,9 @@ pub fn Piece.new(gongs: [Note; 4], choose: fn(Gap) -> Side) -> Piece {
   Piece { melodies }
 }
 
-fn elaborate(parent: [Note], ring: Ring, choose: fn(Gap) -> Side) -> List<Note> {
+fn elaborate(parent: [Note], ring: Ring, choose: pure fn(Gap) -> Side) -> List<Note> {
   claim is_nested(result, parent)
+  claim is_as_chosen(result, parent, ring, choose)
 
   var melody = List<Note>()
   for beat, from in parent {
@@ -89,4 +106,34 @@ pub proof fn agrees_with_innermost(piece: Piece, ring: Ring, tick: Tick) {
     child = Ring.all[Int(ring) + 1]
     agrees_with_innermost(piece, child, tick)
   }
+}
+
+// So an ornament's side, and the note that it lands on, settle its own note.
+pub proof fn side_settles_note(piece: Piece, tick: Tick) {
+  require not Ring.gong.has_beat_at(tick)
+
+  claim piece.note(tick) - piece.note(landing_of(tick))
+    == if piece.side(tick) == :above { 1 } else { -1 }
+
+  ring = outermost_ring(tick)
+  ornaments_land(piece, Ring.all[Int(ring) - 1], ring, tick)
+  agrees_with_innermost(piece, ring, tick)
+  agrees_with_innermost(piece, ring, landing_of(tick))
+}
+
+// This finds an ornament's side in its own ring's melody, which is where it was chosen.
+pub proof fn side_in_melody(piece: Piece, ring: Ring, tick: Tick) {
+  require ring == outermost_ring(tick), ring != :gong
+
+  spec parent = Ring.all[Int(ring) - 1]
+  spec beat = parent.beat_at(tick)
+  claim tick == (2 * beat + 1) * ring.spacing
+  claim (piece.side(tick) == :above)
+    == (piece.melody(ring)[2 * beat + 1] > piece.melody(parent)[(beat + 1) % parent.beats])
+
+  prove parent.has_beat_at(landing_of(tick))
+  prove parent.beat_at(landing_of(tick)) == (beat + 1) % parent.beats
+  prove ring.beat_at(tick) == 2 * beat + 1
+  agrees_with_innermost(piece, ring, tick)
+  agrees_with_innermost(piece, parent, landing_of(tick))
 }

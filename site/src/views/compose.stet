@@ -38,9 +38,9 @@ view PlayFromButton(row: Row) {
 }
 
 table Step | label: Str {
-  undo | "Undo"
-  redo | "Redo"
-  restore | "Restore the original"
+  undo     | "Undo"
+  redo     | "Redo"
+  restore  | "Restore the original"
 }
 
 view History() {
