@@ -117,7 +117,6 @@ pub proof fn side_settles_note(piece: Piece, tick: Tick) {
 
   ring = outermost_ring(tick)
   ornaments_land(piece, Ring.all[Int(ring) - 1], ring, tick)
-  agrees_with_innermost(piece, ring, tick)
   agrees_with_innermost(piece, ring, landing_of(tick))
 }
 
@@ -133,7 +132,5 @@ pub proof fn side_in_melody(piece: Piece, ring: Ring, tick: Tick) {
 
   prove parent.has_beat_at(landing_of(tick))
   prove parent.beat_at(landing_of(tick)) == (beat + 1) % parent.beats
-  prove ring.beat_at(tick) == 2 * beat + 1
   agrees_with_innermost(piece, ring, tick)
-  agrees_with_innermost(piece, parent, landing_of(tick))
 }
