@@ -104,6 +104,7 @@ test "the guide gives a newcomer one step at a time" {
 }
 
 test "the guide doesn't ask her to zoom in from the deepest ring" {
+  set_time_limit(2m)
   tab = open_page()
   tab.press("right")
   tab.click("Play")

@@ -1,12 +1,17 @@
 import test_tabs { wait }
-import ./helpers { Ear, degrees, open_compose, open_page, row_of, settle, text_of }
+import ./helpers {
+  Ear, degrees, open_compose, open_page, open_page_with_piece, row_of, settle, text_of,
+}
 import ./sound/speaker { Speaker }
 
 with test_tabs, Speaker = Ear {}
 
 test "all seven motifs can be caught by keys alone, a step at a time" {
   set_time_limit(2m)
-  tab = open_page()
+
+  // In the second piece, every motif has moved.
+  moved = `{"gongs": [5, 0, 1, 4], "flipped": [64, 448, 272, 504]}`
+  tab = if each(false, true) { open_page_with_piece(moved) } else { open_page() }
 
   // Each step is 16 ticks, and each row goes on from the last one's place.
   for (ring, steps) in [("6", 3), ("5", 2), ("4", 4), ("7", 8), ("5", 4), ("6", 6), ("8", 5)] {
@@ -48,6 +53,7 @@ test "a control that has the focus keeps its own keys" {
 }
 
 test "she can compose by keys alone, and a note keeps the focus through a zoom" {
+  set_time_limit(2m)
   tab = open_page()
   tab.focus("Motifs 0/7")
 

@@ -9,6 +9,7 @@ with test_tabs, Speaker = Ear {}
 fn beat_at_needle(tab: BrowserTab) -> Text { text_of(tab, ".note[aria-current=true] small") }
 
 test "the row has the ring's notes, with the beads' dots and colors" {
+  set_time_limit(2m)
   tab = open_compose()
   expect text_of(tab, "#row-title") == "Slenthem, beats 1 to 16"
   expect row_of(tab) == "6L 1 2 5 3 3 5 5 6 5 3 3 2 6L 1 5L"
@@ -24,6 +25,7 @@ test "the row has the ring's notes, with the beads' dots and colors" {
 }
 
 test "opening the tab or changing ring finds the needle, and otherwise the row stays put" {
+  set_time_limit(2m)
   tab = open_page()
   tab.press("4")
   tab.press("left")

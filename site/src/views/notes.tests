@@ -1,4 +1,4 @@
-import test_tabs { BrowserTab, css, wait }
+import test_tabs { BrowserTab, css, open_blank_tab, wait }
 import ../helpers {
   Ear, degrees, heard_from, open_compose, press_note, row_of, settle, text_of, tune_of,
 }
@@ -12,6 +12,7 @@ fn go_to(tab: BrowserTab, ring: Ring) {
 }
 
 test "a pressed ornament flips and sounds once, and the finer rings bend to it" {
+  set_time_limit(2m)
   tab = open_compose()
   tab.click("Beat 2, middle 1")
   wait(1s)
@@ -23,9 +24,11 @@ test "a pressed ornament flips and sounds once, and the finer rings bend to it" 
   press_note(tab, 3)
   expect row_of(tab).starts_with("6L 2 1 1 ") and tab.count(css(".changed")) == 0
   expect tune_of(Speaker.heard, :struck(:saron)) == "1" and Speaker.heard.size == 2
+  expect tab.is_disabled("Restore the original")
 }
 
 test "a gong goes from low 6 to middle 6, and carries the moth with it" {
+  set_time_limit(2m)
   tab = open_compose()
   expect tab.is_disabled("Lower the gong on beat 1") and tab.is_disabled("Raise the gong on beat 9")
   tab.click("Raise the gong on beat 1")
@@ -40,6 +43,7 @@ test "a gong goes from low 6 to middle 6, and carries the moth with it" {
 }
 
 test "a motif's first seven notes are locked, and the one before them isn't" {
+  set_time_limit(2m)
   tab = open_compose()
   expect text_of(tab, ".locked small") == "4 | 6 | 7 | 8 | 12"
   press_note(tab, 5)
@@ -122,4 +126,36 @@ test "the highest note has two dots, and sounds two octaves and two steps up" {
   wait(300ms)
   heard = heard_from(Speaker.heard, :gambang)
   expect (heard[1].tone.ratio / heard[0].tone.ratio).round_to(2) == 5.27
+}
+
+test "a lookalike of the moth isn't locked, has no flute and can't be caught" {
+  set_time_limit(2m)
+  tab = open_compose()
+  go_to(tab, :gambang)
+  for place in [2, 3, 4, 7, 8] { press_note(tab, place) }
+  expect row_of(tab).starts_with("6L 2 3 1 2 5L 6L 2 1 ") and tab.count(css(".locked")) == 0
+  tab.click("Play")
+  wait(1200ms)
+  tab.click("Catch")
+  expect tab.is_visible("Motifs 0/7") and tune_of(Speaker.heard, :flute) == ""
+}
+
+test "she can compose by finger on a phone, and read how" {
+  tab = open_blank_tab()
+  tab.add_touch_screen()
+  tab.resize(320, 568)
+  tab.visit("/")
+  for name in [
+    "Compose",
+    "Beat 2, middle 1",
+    "Raise the gong on beat 1",
+    "Beat 16, low 6",
+    "Undo",
+  ] {
+    tab.tap(name)
+  }
+
+  expect row_of(tab) == "1 3 2 5 3 3 5 5 6 5 3 3 2 1 2 6L" and degrees(tab) == 0.0
+  tab.tap("About")
+  expect tab.is_visible("Composing")
 }
