@@ -2,10 +2,11 @@
 
 Zoom into a ring of music, and hear it slow down and fill with finer patterns. The piece is invented,
 and borrows an idea from Javanese gamelan: slowing down makes room for denser playing. It has eight
-rings, from four deep gongs to a xylophone's 512 beats, and the page synthesizes every sound.
+rings, from four deep gongs to a xylophone's 512 beats, and the page synthesizes every sound. You can
+change its notes, and hear the finer rings bend to land on them.
 
     stet run --watch    # serves it at http://127.0.0.1:8080, and needs Node 22.15 or later
-    stet test --scripts # the page's tests and test/web_audio.mjs need Chromium
+    stet test --scripts # the page's tests and the scripts in test/ need Chromium
     stet prove
     stet release        # writes the site to site/dist
 
@@ -78,13 +79,24 @@ picture and composing, and lists the keys.
   the speaker in one call, and the speaker's loop gives each of them the same moment. Gathering those
   tones, and the calls of Web Audio that sound each one, are only tested.
 - **Every ornament lands on its parent's next note.** It's one step of the scale from that note, which
-  its own ring plays next. That holds across the end of the cycle, and whatever the composer chooses.
+  its own ring plays next. That holds across the end of the cycle, and whatever you compose.
+- **A change moves just the notes that it should.** A gong goes up or down a step, between low 6 and
+  middle 6, and any ornament but a motif's first seven can go to its other side. The finer notes since
+  the previous beat of its outermost ring move by the same steps, and no others do. A saved piece is
+  checked against those limits at run time, as it's read.
+- **Whatever you compose, each motif has its shape,** in its own ring and at its own place.
+- **Undo, straight after a change, brings back the piece before,** and Redo then the piece after. Longer
+  runs of either are only tested, up to 1,200 steps.
+- **The code that changes the piece can't turn the ring, play it on or cue a beat.** That the picture,
+  the row and the sound all use your piece, and that a cued beat keeps its note, is only tested.
+- **The turn for "Play from here" puts the chosen beat at the needle,** and makes it the next to be cued
+  unless it's cued already. That the button makes this turn, to the row's first beat, is only tested.
 - **Zooming never loses your place.** The playhead's zoom changes the depth and nothing else, and its
   place and beat are a share of the cycle, which is the same at every depth. In the whole page, only
-  the code for a drag, the two arrow keys and Visit can turn the ring, and only the player's clock can
-  play it on. The code for a tap or a canceled touch can't turn it. Telling a tap or a pinch from a drag
-  is only tested, and so is that the player never swaps its playhead for the opening one or an earlier
-  copy.
+  the code for a drag, the two arrow keys, Visit and "Play from here" can turn the ring, and only the
+  player's clock can play it on. The code for a tap or a canceled touch can't turn it. Telling a tap or
+  a pinch from a drag is only tested, and so is that the player never swaps its playhead for the opening
+  one or an earlier copy.
 - **Unless you turn the ring, beats are cued in order, with none skipped or repeated.** Each is due
   when the playhead will reach it at the present tempo, but never in the past, and always after the one
   before. So in a quick zoom out, a beat may wait its turn. Each cued beat goes to the speaker once,
@@ -110,8 +122,8 @@ picture and composing, and lists the keys.
   hunt or the bookmarks are read from the browser's storage, their order and repeats are checked at run
   time, and a damaged record starts afresh.
 
-The claims are in site/src/rules, sound/, player.stet, hands.stet and app.stet. Those about the page's
-own calls assume Stet's model of a page, which is experimental.
+The claims are in site/src/rules, sound/, player.stet, composer.stet, hands.stet and app.stet. Those
+about the page's own calls assume Stet's model of a page, which is experimental.
 
 ### Only tested
 
@@ -127,8 +139,11 @@ own calls assume Stet's model of a page, which is experimental.
 - While the browser has its audio suspended, beats are dropped, so that they don't all sound at once
   afterward. Only the first two after a click or a key press wait for it to start. The script checks
   that against a stand-in for the browser's rules.
-- The picture, the dial, the hints and the lists show what they should, and fit a phone.
-- Each motif is where its card says, and nowhere else in its ring. All seven can be caught.
+- The picture, the dial, the hints, the lists and the row show what they should, and fit a phone.
+- In the original, no motif has a lookalike in its ring. All seven can be caught by the page's keys,
+  there and in a piece where they've all moved.
+- A composed piece doesn't clip. Every sound goes through one limiter, and test/clipping.mjs renders the
+  great gong of six extreme pieces at full volume, and a gong that's pressed sixty times in a row.
 - The instruments are in tune, and their samples neither clip nor click.
 
 ### Not checked
@@ -140,14 +155,15 @@ allows no sound until a finger has lifted, so a drag is silent if it's your firs
 
 | In site/src | |
 |-|-|
-| rules/ | The rings, the piece, the playhead, the hunt and the bookmarks, with their claims |
+| rules/ | The rings, the piece, composing, the playhead, the hunt and the bookmarks, with their claims |
 | sound/ | The tunings, the synthesis, the mix, the audio clock, and the speaker that hands them to Web Audio |
 | picture/ | The camera, and the painting of the canvas |
 | views/ | The markup, with a style sheet beside each view |
-| player, hunter, favorites, settings | The page's state |
+| player, composer, hunter, favorites, settings | The page's state |
 | hands, keyboard | Gestures and shortcuts |
 
-It uses Stet's look, icons, gestures, tabs, dialog, toasts, tooltips and shortcuts. It leaves
+It uses Stet's look, icons, gestures, tabs, dialog, toasts, tooltips, shortcuts and undo. It leaves
 extra/zoomable, which enlarges a fixed picture and lets it be panned, whereas a zoom here redraws the
 rings and has to stay on the needle. Replies to Catch aren't toasts, because an old hint would linger
-beside a new one.
+beside a new one, and nor is the reply to a locked note, which belongs beside the row. The row leaves
+widgets/list_keys, since the arrow keys already turn the ring.
