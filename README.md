@@ -59,11 +59,19 @@ picture and composing, and lists the keys.
   the original, and not the notes that were only carried.
 - **A motif's** first seven notes are locked, caught or not. It moves whole with its last note, and the
   flute and the preview follow. A lookalike elsewhere has no flute, and can't be caught.
-- **A change is seen at once,** and heard from the first beat that isn't yet cued. While paused, the new
-  note sounds once on the row's instrument, at full strength even between two rings.
+- **Repeat** gives this row's figure to the next, which is the one that Later shows, and then shows it.
+  Each ornament among that row's second to sixteenth notes takes the side of the one in the same place in
+  this row. Its first note, any gong and a motif's locked notes aren't changed, though a locked note is
+  still carried with its motif. Finer notes keep their sides, and nothing outside that row's stretch of
+  the cycle moves. A repeat is one change, or none if no note would move. It's disabled if one row holds
+  the whole ring.
+- **A change is seen at once,** and heard from the first beat that isn't yet cued. While paused, a pressed
+  note sounds once on the row's instrument, at full strength even between two rings. A repeat is silent.
+- **The reply** under the row says why a note can't be flipped. It goes after four seconds, or as soon as
+  you press a note that can change, or go to another row or ring.
 - **Undo and Redo** step silently through every change since the page opened, and a new change ends
   Redo. "Restore the original" is one change. So is each change that's made in another browser tab,
-  since they all share one piece.
+  since they all share one piece. Undo and Redo never page the row.
 - **A damaged record** of the piece, or one that these rules couldn't have made, opens as the original.
   Composing leaves your catches, bookmarks and settings alone, and "Hide them all again" leaves your piece.
 - **By keyboard,** Tab goes from note to note, and Enter or Space presses one. The page's own keys work
