@@ -4,6 +4,7 @@ import json { Json }
 import ./motif { Motif, is_locked, notes_per_motif, shape }
 import ./piece { Piece, Side, agrees_with_innermost, side_in_melody, side_settles_note }
 import ./ring { Ring, Tick, landing_of, outermost_ring, ticks_per_cycle }
+import ./row { Row }
 import ./score { score }
 
 // A gong goes from the low 6 to the middle 6.
@@ -56,6 +57,18 @@ pub fn Composition.after(take self, move: Move, tick: Tick) -> Composition {
   }
 
   self
+}
+
+// Gives this row's figure to the next. That row's first note is left, since flipping it would carry
+// the end of this row along. A gong or a locked note refuses its flip, as it does for a press.
+pub fn Composition.after_repeat(self, row: Row) -> Composition {
+  (figure, next) = (row.ticks(), row.later().ticks())
+  var repeated = self
+  for place in 1..row.size() {
+    if @side(next[place]) != @side(figure[place]) { repeated = repeated.after(:flip, next[place]) }
+  }
+
+  repeated
 }
 
 // Whether a gong or an ornament's side differs from the original's.

@@ -77,6 +77,53 @@ test "any moves agree with a plain model, keep the motifs, and read back" (press
   expect json.try_decode<Composition>(json.encode(composition)) == composition
 }
 
+// The model presses the next row's notes one by one, as she would have to without Repeat.
+fn repeat_in_model(edit notes: List<Int>, spacing: Int, start: Int) {
+  for place in 1..16 {
+    (from, to) = (start + place * spacing, (start + (place + 16) * spacing) % 512)
+    if is_above(notes, from) != is_above(notes, to) { press_in_model(edit notes, :flip, to) }
+  }
+}
+
+fn is_above(notes: [Int], tick: Int) -> Bool {
+  var reach = 128
+  while tick % reach != 0 { reach /= 2 }
+  notes[tick] > notes[(tick + reach) % 512]
+}
+
+test "repeats right round a ring agree with the model, and stay in their rows" (
+  presses: List<Press>,
+) {
+  ring = each(Ring.saron, :bonang, :gender, :peking, :gambang)
+  var composition = composed(presses.map(it => (it.move, it.near.round_down(it.ring.spacing))))
+  var notes = composition.piece().melody(:gambang).list()
+  span = 16 * ring.spacing
+  for start in 0..512 by span {
+    before = copy notes
+    repeat_in_model(edit notes, ring.spacing, start)
+    composition = composition.after_repeat(Row.holding(ring, start))
+    expect composition.piece().melody(:gambang) == notes
+    expect ticks_where(tick => notes[tick] != before[tick])
+      .all(tick => span < (tick - start).floor_mod(512) < 2 * span)
+  }
+
+  expect json.try_decode<Composition>(json.encode(composition)) == composition
+}
+
+test "a repeat into a motif's row leaves its locked notes, and flips the others" {
+  repeated = composed([(:flip, 489)]).after_repeat(Row.holding(:gambang, 480))
+  piece = repeated.piece()
+  expect any tick in 497..504 { piece.side(tick) != piece.side(tick - 16) }
+  for tick in 497..504 { expect piece.side(tick) == score.side(tick) }
+  for tick in 504..512 { expect piece.side(tick) == piece.side(tick - 16) }
+}
+
+test "a row that holds its whole ring repeats into itself, which changes nothing" {
+  composition = composed([(:flip, 32), (:flip, 64), (:raise, 0)])
+  row = Row.holding(each(Ring.gong, :kempul, :slenthem), 0)
+  expect row.is_whole_cycle() and composition.after_repeat(row) == composition
+}
+
 test "a record is read only if these rules could have made it" {
   expect json.try_decode<Composition>(`{"gongs": [1, 3, 5, 2], "flipped": [32]}`)
     == composed([(:raise, 0), (:flip, 32)])

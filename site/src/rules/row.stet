@@ -18,6 +18,8 @@ pub fn Row.holding(ring: Ring, tick: Tick) -> Row {
 
 pub fn Row.size(self) -> Int { min(longest_row, @ring.beats) }
 
+pub fn Row.is_whole_cycle(self) -> Bool { @size() == @ring.beats }
+
 fn Row.first_beat(self) -> Int { @ring.beat_at(@start) }
 
 pub fn Row.later(self) -> Row {

@@ -17,15 +17,13 @@ pub view Compose() {
     @row = Row.holding(@ring, player.playhead.tick())
   }
 
-  is_whole_cycle = @row.size() == @row.ring.beats
-
   <h2 id="row-title" aria-live="polite">{@row.title()}</h2>
   <div class="buttons">
-    <button class="ghost" disabled={is_whole_cycle} on.click={@row = @row.earlier()}>
+    <button class="ghost" disabled={@row.is_whole_cycle()} on.click={@row = @row.earlier()}>
       <Icon name={icons.chevron_left}/>"Earlier"
     </button>
     <PlayFromButton row={@row}/>
-    <button class="ghost" disabled={is_whole_cycle} on.click={@row = @row.later()}>
+    <button class="ghost" disabled={@row.is_whole_cycle()} on.click={@row = @row.later()}>
       "Later"<Icon name={icons.chevron_right}/>
     </button>
   </div>
