@@ -5,6 +5,7 @@ import ./rules/composition { Composition, Move }
 import ./rules/draft { Draft }
 import ./rules/playhead { Playhead }
 import ./rules/ring { Tick }
+import ./rules/row { Row }
 import ./sound/speaker { Speaker }
 
 // Another tab's change is a step like her own, so Undo can't wipe it out along with one of these.
@@ -17,6 +18,8 @@ pub live piece = @composition.piece()
 pub fn apply(move: Move, tick: Tick) {
   revise(it => it.change_to(it.composition.after(move, tick)))
 }
+
+pub fn repeat(row: Row) { revise(it => it.change_to(it.composition.after_repeat(row))) }
 
 pub fn restore() { revise(it => it.change_to(Composition.original())) }
 

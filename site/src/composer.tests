@@ -1,22 +1,13 @@
-import test_tabs { BrowserTab, wait }
+import test_tabs { wait }
 import ./helpers {
-  Ear, heard_from, open_compose, open_page_having_caught, open_page_with_piece, press_note, row_of,
-  tune_of,
+  Ear, enabled, heard_from, open_compose, open_page_having_caught, open_page_with_piece, press_note,
+  reopen, row_of, tune_of,
 }
 import ./sound/speaker { Speaker }
 
 with test_tabs, Speaker = Ear {}
 
 const original = "6L 1 2 5 3 3 5 5 6 5 3 3 2 6L 1 5L"
-
-fn enabled(tab: BrowserTab) -> Text {
-  ["Undo", "Redo", "Restore the original"].filter(name => tab.is_enabled(name)).join(", ")
-}
-
-fn reopen(tab: BrowserTab) {
-  tab.reload()
-  tab.click("Compose")
-}
 
 test "a saved piece is the one that's played and previewed" {
   tab = open_page_with_piece(`{"gongs": [1, 3, 5, 2], "flipped": [32]}`)

@@ -72,6 +72,20 @@ pub fn press_note(tab: BrowserTab, place: Int) {
   tab.click(css(".notes li:nth-child({place}) .note"))
 }
 
+pub fn enabled(tab: BrowserTab) -> Text {
+  ["Undo", "Redo", "Restore the original"].filter(name => tab.is_enabled(name)).join(", ")
+}
+
+pub fn reopen(tab: BrowserTab) {
+  tab.reload()
+  tab.click("Compose")
+}
+
+pub fn go_to(tab: BrowserTab, ring: Ring) {
+  tab.press("{Int(ring) + 1}")
+  wait(2s)
+}
+
 // Opens the page for someone who has already caught these motifs, such as `"frog", "moth"`.
 pub fn open_page_having_caught(motifs: Str) -> BrowserTab {
   open_page_with("hunt", "\{\"found\": [{motifs}]}")

@@ -24,6 +24,11 @@ pub view About() {
       "finer notes that lead up to it move too."
     </p>
     <p>
+      "Repeat gives the next row this row's figure: each ornament there takes the side, above or "
+      "below, of the one in the same place here. That row's first note, any gong and any locked "
+      "note are left alone. Press it again to carry the figure on."
+    </p>
+    <p>
       "A white circle marks what you've changed. A motif's first seven notes are locked, and it "
       "moves whole with its last. Your piece is kept in this browser. You can undo every change "
       "since the page opened, or restore the original."

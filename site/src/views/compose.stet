@@ -17,6 +17,11 @@ pub view Compose() {
     @row = Row.holding(@ring, player.playhead.tick())
   }
 
+  fn repeat_figure() {
+    composer.repeat(@row)
+    @row = @row.later()
+  }
+
   <h2 id="row-title" aria-live="polite">{@row.title()}</h2>
   <div class="buttons">
     <button class="ghost" disabled={@row.is_whole_cycle()} on.click={@row = @row.earlier()}>
@@ -25,6 +30,10 @@ pub view Compose() {
     <PlayFromButton row={@row}/>
     <button class="ghost" disabled={@row.is_whole_cycle()} on.click={@row = @row.later()}>
       "Later"<Icon name={icons.chevron_right}/>
+    </button>
+    // It's above the notes, whose height varies, so that it stays under a finger from row to row.
+    <button class="ghost" disabled={@row.is_whole_cycle()} on.click={repeat_figure()}>
+      <Icon name={icons.repeat}/>"Repeat"
     </button>
   </div>
   <Notes row={@row}/>

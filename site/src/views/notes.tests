@@ -1,15 +1,10 @@
-import test_tabs { BrowserTab, css, open_blank_tab, wait }
+import test_tabs { css, open_blank_tab, wait }
 import ../helpers {
-  Ear, degrees, heard_from, open_compose, press_note, row_of, settle, text_of, tune_of,
+  Ear, degrees, go_to, heard_from, open_compose, press_note, row_of, settle, text_of, tune_of,
 }
 import ../sound/speaker { Speaker }
 
 with test_tabs, Speaker = Ear {}
-
-fn go_to(tab: BrowserTab, ring: Ring) {
-  tab.press("{Int(ring) + 1}")
-  wait(2s)
-}
 
 test "a pressed ornament flips and sounds once, and the finer rings bend to it" {
   set_time_limit(2m)
