@@ -13,6 +13,12 @@ import ../rules/scale { name_of, number_of, octave_of }
 pub view Notes(row: Row) {
   var refusal = ""
 
+  task drop_refusal {
+    restart on row
+
+    @refusal = ""
+  }
+
   action press(move: Move, tick: Tick) {
     restart if running
 

@@ -53,6 +53,38 @@ test "a motif's first seven notes are locked, and the one before them isn't" {
   expect tab.is_visible("Beat 18, middle 3, changed") and text_of(tab, ".refusal") == ""
 }
 
+test "the reply goes as soon as she leaves its row or its ring, and doesn't come back" {
+  set_time_limit(2m)
+  reply = "Use a gong's arrows to raise or lower it."
+  tab = open_compose()
+  go_to(tab, :gambang)
+  for (away, back) in [("Later", "Earlier"), ("Earlier", "Later"), ("Repeat", "Earlier")] {
+    press_note(tab, 1)
+    expect text_of(tab, ".refusal") == reply
+    tab.click(away)
+    expect text_of(tab, ".refusal") == ""
+    tab.click(back)
+    expect text_of(tab, "#row-title") == "Gambang, beats 1 to 16" and text_of(tab, ".refusal") == ""
+  }
+
+  // Neither the music nor a zoom within the ring takes it away.
+  press_note(tab, 1)
+  tab.click("Play")
+  tab.type("Depth", "6700")
+  wait(1s)
+  expect text_of(tab, ".refusal") == reply
+  tab.press("7")
+  wait(1s)
+  expect text_of(tab, "#row-title") == "Peking, beats 1 to 16" and text_of(tab, ".refusal") == ""
+
+  // A new reply has its own four seconds.
+  press_note(tab, 1)
+  wait(3900ms)
+  expect text_of(tab, ".refusal") == reply
+  wait(200ms)
+  expect text_of(tab, ".refusal") == ""
+}
+
 test "a motif moves with its last note, and is still sung and caught" {
   set_time_limit(2m)
   tab = open_compose()
