@@ -26,3 +26,22 @@ test("deep in, the title hides the arcs behind it, and a press still reaches the
 
   assert.deepEqual(seen, [["rgba(0, 0, 0, 0)", "canvas"], ["rgb(15, 11, 20)", "canvas"]]);
 });
+
+test("from the saron inward, the dial's text hides the arcs too, and lets a press through", async () => {
+  const seen = await site.inPage(async () => {
+    const seen = [];
+    for (const name of ["Slenthem, 16 beats", "Saron, 32 beats", "Gambang, 512 beats"]) {
+      await listener.click(name);
+      await listener.wait(3_000);
+      const text = document.querySelector(".dial p"), box = text.getBoundingClientRect();
+      for (const fade of text.getAnimations()) fade.finish();
+      const pressed = document.elementFromPoint(box.x + 10, box.y + 10);
+      seen.push([getComputedStyle(text).backgroundColor, pressed.localName]);
+    }
+
+    return seen;
+  });
+
+  const [clear, night] = [["rgba(0, 0, 0, 0)", "canvas"], ["rgb(15, 11, 20)", "canvas"]];
+  assert.deepEqual(seen, [clear, night, night]);
+});

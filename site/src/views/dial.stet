@@ -2,6 +2,7 @@
 import ../player
 import ../rules/depth { cycle_ms, depth_text, nearest_ring }
 import ../rules/playhead { cycle_length }
+import ../rules/ring { Ring }
 
 pub view Dial() {
   live ring = nearest_ring(player.playhead.depth)
@@ -10,7 +11,7 @@ pub view Dial() {
   live seconds = F64(cycle_ms(player.playhead.depth)) / 1000.0
 
   <div class="dial">
-    <p>
+    <p class.deep={Int(@ring) >= Int(Ring.saron)} class.saron={@ring == :saron}>
       <strong class="ring">{@ring.title}</strong>
       <span class="instrument">{@ring.instrument}</span>
       <span class="depth">"Depth {depth_text(player.playhead.goal)}"</span>
