@@ -62,13 +62,46 @@ pub fn Composition.after(take self, move: Move, tick: Tick) -> Composition {
 // Gives this row's figure to the next. That row's first note is left, since flipping it would carry
 // the end of this row along. A gong or a locked note refuses its flip, as it does for a press.
 pub fn Composition.after_repeat(self, row: Row) -> Composition {
+  claim result.gongs == @gongs
+  claim every tick: Tick { result.side(tick) == @side(side_comes_from(row, tick)) }
+
   (figure, next) = (row.ticks(), row.later().ticks())
   var repeated = self
   for place in 1..row.size() {
+    invariant every tick: Tick {
+      is_done = tick < row.later().start + place * row.ring.spacing
+      repeated.side(tick) == @side(if is_done { side_comes_from(row, tick) } else { tick })
+    }
+
+    proof places_match(row, place)
     if @side(next[place]) != @side(figure[place]) { repeated = repeated.after(:flip, next[place]) }
   }
 
   repeated
+}
+
+// The tick whose side an ornament has after a repeat. For most, that's their own.
+spec fn side_comes_from(row: Row, tick: Tick) -> Tick {
+  is_repeated = is_inside_next(row, tick) and row.ring.has_beat_at(tick) and can_flip(tick)
+  if is_repeated { (tick - 16 * row.ring.spacing).floor_mod(ticks_per_cycle) } else { tick }
+}
+
+// Whether a tick is after the next row's first beat, and before the first of the row after that.
+spec fn is_inside_next(row: Row, tick: Tick) -> Bool {
+  span = 16 * row.ring.spacing
+  span < ticks_per_cycle and 0 < (tick - row.start - span).floor_mod(ticks_per_cycle) < span
+}
+
+// Each note of the next row answers to the one in the same place, and the ticks between don't.
+proof fn places_match(row: Row, place: Int) {
+  require 1 <= place < row.size()
+
+  spec at = row.later().ticks()[place]
+  claim at == row.later().start + place * row.ring.spacing
+  claim side_comes_from(row, at) == if can_flip(at) { row.ticks()[place] } else { at }
+  claim every tick: Tick {
+    if at < tick < at + row.ring.spacing { side_comes_from(row, tick) == tick }
+  }
 }
 
 // Whether a gong or an ornament's side differs from the original's.
@@ -144,6 +177,27 @@ spec fn leads_to(tick: Tick, at: Tick) -> Bool {
 proof fn leads_by_its_landing(tick: Tick, at: Tick) {
   claim leads_to(tick, at) == (tick == at or (not is_gong(tick) and leads_to(landing_of(tick), at)))
   claim not leads_to(landing_of(at), at)
+}
+
+// A repeat moves no note outside the next row's stretch of the cycle, nor that row's first note.
+pub proof fn repeats_stay_inside(
+  composition: Composition,
+  row: Row,
+  before: Piece,
+  after: Piece,
+  tick: Tick,
+) {
+  require is_piece_of(before, composition), is_piece_of(after, composition.after_repeat(row))
+  require not is_inside_next(row, tick)
+
+  claim after.note(tick) == before.note(tick)
+  decreases Int(outermost_ring(tick))
+
+  if not is_gong(tick) {
+    repeats_stay_inside(composition, row, before, after, landing_of(tick))
+    side_settles_note(before, tick)
+    side_settles_note(after, tick)
+  }
 }
 
 // Whatever she composes, each motif has its shape, in its own ring and at its own place.

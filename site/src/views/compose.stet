@@ -5,6 +5,7 @@ import ../player
 import ../rules/composition { Composition }
 import ../rules/depth { nearest_ring }
 import ../rules/row { Row }
+import ../sound/speaker { Speaker }
 import ./notes { Notes }
 
 pub view Compose() {
@@ -18,6 +19,10 @@ pub view Compose() {
   }
 
   fn repeat_figure() {
+    // It makes no sound of its own, and cues no beat.
+    claim never uses Speaker
+    claim never uses player.catch_up
+
     composer.repeat(@row)
     @row = @row.later()
   }
