@@ -193,6 +193,7 @@ pub proof fn repeats_stay_inside(
   claim after.note(tick) == before.note(tick)
   decreases Int(outermost_ring(tick))
 
+  // In both pieces, the note has the same side of the same landing, which is outside the row too.
   if not is_gong(tick) {
     repeats_stay_inside(composition, row, before, after, landing_of(tick))
     side_settles_note(before, tick)
