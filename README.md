@@ -88,10 +88,14 @@ picture and composing, and lists the keys.
   tones, and the calls of Web Audio that sound each one, are only tested.
 - **Every ornament lands on its parent's next note.** It's one step of the scale from that note, which
   its own ring plays next. That holds across the end of the cycle, and whatever you compose.
-- **A change moves just the notes that it should.** A gong goes up or down a step, between low 6 and
+- **A press moves just the notes that it should.** A gong goes up or down a step, between low 6 and
   middle 6, and any ornament but a motif's first seven can go to its other side. The finer notes since
   the previous beat of its outermost ring move by the same steps, and no others do. A saved piece is
   checked against those limits at run time, as it's read.
+- **A repeat gives the next row this row's sides, and moves no note outside that row.** Every ornament
+  there takes the side of the one in the same place, apart from the row's first note and any that's
+  locked. Every other side and every gong is kept. The button makes no sound, and can't turn the ring or
+  cue a beat. That it repeats the row that you see, as one change, and then shows the next is only tested.
 - **Whatever you compose, each motif has its shape,** in its own ring and at its own place.
 - **Undo, straight after a change, brings back the piece before,** and Redo then the piece after. Longer
   runs of either are only tested, up to 1,200 steps.
@@ -148,6 +152,8 @@ about the page's own calls assume Stet's model of a page, which is experimental.
   afterward. Only the first two after a click or a key press wait for it to start. The script checks
   that against a stand-in for the browser's rules.
 - The picture, the dial, the hints, the lists and the row show what they should, and fit a phone.
+- From the Saron inward, the dial's text hides the arcs behind it, which test/title.mjs checks. On the
+  smallest phones that starts at the Bonang, or it would hide the Saron's beads. That was only looked at.
 - In the original, no motif has a lookalike in its ring. All seven can be caught by the page's keys,
   there and in a piece where they've all moved.
 - A composed piece doesn't clip. Every sound goes through one limiter, and test/clipping.mjs renders the
