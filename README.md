@@ -81,68 +81,74 @@ picture and composing, and lists the keys.
 
 ### Proved
 
+These are proved of the functions that work out the music. Except where a rule says more, it's only
+tested that the page calls them with the right values, and that it shows, sounds and saves their answers.
+A beat is *cued* when the page hands it over to be sounded, a moment before it's due.
+
+**The music**
+
 - **Each ring has exactly twice the beats of the one above it,** evenly spaced from the great gong.
 - **Shared beats sound together.** A ring's beat is a beat of every ring inside it. On that beat, every
-  ring that has come in is struck once, and all on the same note. The player hands a beat's tones to
-  the speaker in one call, and the speaker's loop gives each of them the same moment. Gathering those
-  tones, and the calls of Web Audio that sound each one, are only tested.
+  ring that has come in is struck once, on the same note, and all are given the same moment to start.
 - **Every ornament lands on its parent's next note.** It's one step of the scale from that note, which
   its own ring plays next. That holds across the end of the cycle, and whatever you compose.
+- **Zooming in stretches the beat,** however little you zoom. Yet each ring, at its own depth, is quicker
+  than those above were at theirs.
+- **All the way out, only the gongs are struck,** and all the way in, every ring is.
+
+**Composing**
+
 - **A press moves just the notes that it should.** A gong goes up or down a step, between low 6 and
-  middle 6, and any ornament but a motif's first seven can go to its other side. The finer notes since
-  the previous beat of its outermost ring move by the same steps, and no others do. A saved piece is
-  checked against those limits at run time, as it's read.
-- **A repeat gives the next row this row's sides, and moves no note outside that row.** Every ornament
-  there takes the side of the one in the same place, apart from the row's first note and any that's
-  locked. Every other side and every gong is kept. The button makes no sound, and can't turn the ring or
-  cue a beat. That it repeats the row that you see, as one change, and then shows the next is only tested.
+  middle 6. Any ornament but a motif's first seven can go to its other side. The finer notes that lead up
+  to the pressed one move by the same steps, and no others do.
+- **A repeat gives the next row this row's sides,** apart from that row's first note and any that's locked.
+  Every other side and every gong is kept, and no note moves outside that row's stretch of the cycle.
+  That it's one change, and then shows the next row, is only tested.
 - **Whatever you compose, each motif has its shape,** in its own ring and at its own place.
 - **Undo, straight after a change, brings back the piece before,** and Redo then the piece after. Longer
   runs of either are only tested, up to 1,200 steps.
-- **The code that changes the piece can't turn the ring, play it on or cue a beat.** That the picture,
-  the row and the sound all use your piece, and that a cued beat keeps its note, is only tested.
-- **The turn for "Play from here" puts the chosen beat at the needle,** and makes it the next to be cued
-  unless it's cued already. That the button makes this turn, to the row's first beat, is only tested.
-- **Zooming never loses your place.** The playhead's zoom changes the depth and nothing else, and its
-  place and beat are a share of the cycle, which is the same at every depth. In the whole page, only
-  the code for a drag, the two arrow keys, Visit and "Play from here" can turn the ring, and only the
-  player's clock can play it on. The code for a tap or a canceled touch can't turn it. Telling a tap or
-  a pinch from a drag is only tested, and so is that the player never swaps its playhead for the opening
-  one or an earlier copy.
-- **Unless you turn the ring, beats are cued in order, with none skipped or repeated.** Each is due
-  when the playhead will reach it at the present tempo, but never in the past, and always after the one
-  before. So in a quick zoom out, a beat may wait its turn. Each cued beat goes to the speaker once,
-  for its own moment. That a beat never waits more than 150 ms from its cue is only tested.
-- **Unless you turn back, the playhead never cues or plucks a beat twice,** or gives it a moment before
-  an earlier beat's. That a drag does pluck the beads that it passes is only tested.
-- **While the sound is on, a beat is only left out after the audio clock has fallen over 60 ms behind.**
-  It's struck whole or not at all. One that's due after all the others gets a later start. After a
-  stall it's later by at least half of the usual gap, or half the time between the two if that's less.
-  A clock that's behind, and hasn't moved since it was last read, is given no more beats. The limits of
-  three late beats and one second are only tested, and so is that the player gives the right gap.
-- **No beat is cued as much as a fiftieth of the cycle ahead.** When the playhead runs on after a
-  stop, it moves toward the last cued beat and never past it. That the player has it run on, so that
-  the beats that you hear are the ones that pass the needle, is only tested.
-- **Zooming in stretches the beat,** by however little you zoom, and yet each ring at its own depth is
-  quicker than those above were at theirs. **All the way out, only the gongs are struck,** and all the
-  way in, every ring is.
-- **The flute is fair.** In a motif's own ring it has a note for each of the motif's eight beats.
-  Wherever it has a note for a hidden motif, that motif can be caught at that beat and depth. Catching
-  one never loses another, or counts twice. The two seconds of grace, and the hints, are only tested.
-- **Bookmarks stay in order,** with at most one at a depth. Adding, naming or removing one leaves the
-  others as they were, and restoring one brings its name back without replacing a newer name. When the
-  hunt or the bookmarks are read from the browser's storage, their order and repeats are checked at run
-  time, and a damaged record starts afresh.
+- **Changing the piece can't move your place or cue a beat,** and the Repeat button makes no sound. That a
+  beat which is already cued keeps its note is only tested.
 
-The claims are in site/src/rules, sound/, player.stet, composer.stet, hands.stet and app.stet. Those
-about the page's own calls assume Stet's model of a page, which is experimental.
+**Your place, and keeping time**
+
+- **Zooming never loses your place.** It changes the depth and nothing else. In the whole page, only a drag,
+  the two arrow keys, Visit and "Play from here" can turn the ring, and only the clock can play it on. Two
+  things are only tested: telling a tap or a pinch from a drag, and that the page never puts back an old
+  copy of your place.
+- **"Play from here" puts the chosen beat at the needle.** That beat is cued next, unless it's cued already.
+- **Unless you turn the ring, beats are cued in order, with none skipped or repeated.** Each is handed over
+  once, for the moment when it will reach the needle at the present tempo. That's never in the past, and
+  always after the beat before, so in a quick zoom out a beat may wait its turn. That it's due within
+  150 ms of its cue is only tested.
+- **Unless you turn back, no beat is cued or plucked twice,** or timed before an earlier one. That a drag does
+  pluck the beads that it passes is only tested.
+- **The sound is never cued far ahead of the picture:** it's less than a fiftieth of the cycle. When the ring
+  runs on after Pause, it moves toward the last cued beat, and never past it.
+- **A beat is left out for a stall only once the sound has fallen over 60 ms behind.** It's left out whole,
+  and those that are heard keep their order. At a steady depth, a stall pushes no two closer than half of
+  their usual gap. It's only tested that nothing else drops a beat while the sound is on, that at most
+  three are late, and that the music is back within a second.
+
+**Motifs and bookmarks**
+
+- **The flute is fair.** In a motif's own ring, it has a note for each of the motif's eight beats. Wherever
+  it has a note for a hidden motif, you can catch that motif. Catching one never loses another, or counts
+  twice. The two seconds of grace, and the hints, are only tested.
+- **Bookmarks stay in order,** with at most one at a depth. Adding, naming or removing one leaves the others
+  as they were. Restoring one brings its name back, unless you've given that depth a newer name.
+
+A saved piece, hunt or list of bookmarks is checked against these rules each time that it's read, and one
+that breaks them starts afresh.
+
+The claims are in site/src/rules, sound/, views/compose.stet, player.stet, composer.stet, hands.stet and
+app.stet. Those about the page's own calls assume Stet's model of a page, which is experimental.
 
 ### Only tested
 
-- The page gives those functions the right values, and shows and saves their answers. Page tests listen
-  in at the speaker's port. They try every way of zooming, paused and playing, pinches whose first
-  finger slips across a beat, pinches with a finger off the picture, and presses that wander to either
-  side of 16 pixels.
+- The page keeps those rules. Page tests press its controls, and listen to what it sounds. They try every
+  way of zooming, paused and playing, pinches whose first finger slips across a beat, pinches with a
+  finger off the picture, and presses that wander to either side of 16 pixels.
 - Web Audio plays what it's given. test/web_audio.mjs runs the built page in Chromium, on a stopped
   clock. It checks the moment and the pitch of each stroke in a whole cycle, a pinch on a trackpad,
   forward drags, and stalls of the audio clock at seven depths. It also renders the sound, to check that
