@@ -49,3 +49,63 @@ All of it was in the built page, in Chromium, with no real finger or sound card.
 - Damaged and impossible records of each kind, storage that's refused, and two tabs undoing each other's work.
 - Keys with the focus on the slider, in a name or on a button that has been disabled; odd text in a name; a
   drag let go over the panel; a pinch whose first finger slips; and five small screens for sideways scrolling.
+
+## 2027-01-09, a second look, of 0645c6b
+
+Four more bugs, none of which touches the notes or the saved piece. The code hasn't changed since the review
+above, so its two bugs still stand.
+
+### Bugs
+
+1. **With a large sound buffer, the rhythm lurches, and with a very large one, beats are lost.**
+   - Input: this machine has no sound card, so the buffer was set by wrapping `AudioContext` to pass
+     `latencyHint: 0.08`, `0.093`, `0.12` or `0.17`, on Chromium's real audio clock. Press 8, let the zoom settle,
+     and play for 15 seconds. I couldn't check which real devices have such buffers.
+   - Right: 109 beats, 141 ms apart, as with buffers of 10 to 73 ms. The clock moves in larger steps, but it
+     loses no time, and README.md says "With no stall, no beat is left out."
+   - Seen: with a buffer of 81 ms, four runs of seven had gaps as short as 70 ms and as long as 215. At 96 and
+     122 ms, every run did. At 171 ms, only 89 of the 109 beats were played, and the Slenthem lost beats too.
+2. **On a phone, a bookmark with a long unbroken name can't be brought back.**
+   - Input: a touch screen of 320 by 568. Press Bookmark, name it `slow_rain_on_the_temple_roof_at_night`, and
+     remove it.
+   - Right: the offer's Undo can be tapped, since "Undo brings a removed one back with its name".
+   - Seen: Undo lies from 336 to 402 pixels across, wholly off the screen. A swipe doesn't bring it in, and after
+     ten seconds the name is lost. At 360 and 390 pixels wide, Undo is cut off but can be tapped. Names with
+     spaces or hyphens are fine.
+3. **One Space too many on Zoom in or Zoom out starts the music.**
+   - Input: on a fresh page, Tab to Zoom in, and press Space six times. Or press it three times on Zoom out.
+   - Right: the page is still paused at beat 1, since she has only zoomed. Compose's buttons do that, by the
+     test "one Space too many, on a button that it has disabled, doesn't start the music".
+   - Seen: the button loses the focus at the last ring, and the next Space plays, so her place moves on. A
+     second Space on a bookmark's Remove plays too.
+4. **In a high-contrast theme, the row doesn't mark what she has changed.**
+   - Input: emulate `forced-colors: active`, light or dark. Open Compose, and press the Slenthem's beat 2.
+   - Right: beat 2 is marked. README.md says that the row marks the gongs and sides that differ from the
+     original, and About says "A white circle marks what you've changed."
+   - Seen: it's drawn just like the unchanged beat 3. Only its label for a screen reader says "changed".
+
+### For the owner to decide
+
+- **If the mouse's release never reaches the page, the music stays held.** After a press on the picture, the ring
+  follows the mouse with no button down. The button says Pause, nothing plays, and Pause and Play don't free it.
+  A click on the picture does. A context menu, as for Ctrl-click on a Mac, may swallow a release in this way, but
+  I saw it only by leaving the release out.
+- **In a light high-contrast theme, the needle and the fireflies are hard to see,** since they stay pale and the
+  picture's ground turns white.
+
+### Tried, and found right
+
+All of it was in the built page, in Chromium, on its real clocks, with mouse, key and touch events sent through
+the browser. There was no real finger, sound card or screen reader.
+
+- Keeping time: with the processor slowed four and six times, on a screen of 2560 by 1440 at double density, for
+  50 seconds minimized, after a minute's pause, after leaving and coming Back, and at sample rates from 8 to
+  192 kHz. Eight minutes of play in the Gambang didn't grow the heap or the number of audio nodes.
+- Clipping at full volume, in three rings: scrubbing across the great gong a hundred times, thirty quick presses
+  of "Play from here", and holding each arrow key. The highest peak was 0.88.
+- Double and triple clicks and taps on a note, a gong's arrows, Repeat, Earlier, Later, Undo, Redo, Zoom out and
+  Play. A double click or tap on Remove takes only one bookmark.
+- Storage that fills up after a piece has been saved. The page says so, and keeps her changes through Back.
+- A two-second press, a pinch by three fingers or from one point, and the right button during a drag.
+- Shifted digits, Caps Lock, Ctrl with a digit, keys while the dialog is open, and an input method in a name.
+- Text at 150%, phones on their side, and a window of 320 by 256, for sideways scrolling in Compose.
