@@ -5,36 +5,16 @@ import assert from "node:assert/strict";
 import { readFileSync } from "node:fs";
 import { after, test } from "node:test";
 import { openSite } from "./support/chromium.mjs";
+import {
+  assertNear, beatsOf, noteOf, playThroughStalls, slendroCents, strokesOf,
+} from "./support/strokes.mjs";
 
 const prelude = readFileSync(new URL("support/listener.js", import.meta.url), "utf8");
 const site = await openSite(process.env.SITE, prelude);
 after(() => site.close());
 
 const rate = 48_000;
-const slendroCents = [0, 245, 476, 717, 960];
 const ringHertz = [66, 132, 264, 528, 264, 528, 1056, 528];
-
-// Which step of the scale a stroke is on. It has to be within a cent of one.
-function noteOf({ ratio }) {
-  const cents = 1200 * Math.log2(ratio), octave = Math.floor((cents + 1) / 1200);
-  const step = slendroCents.findIndex((it) => Math.abs(1200 * octave + it - cents) < 1);
-  assert(step >= 0, `${cents} cents is out of tune`);
-  return 5 * octave + step;
-}
-
-// Instruments are numbered as they're first heard. The great gong has them all, from the outside in.
-const strokesOf = (strokes, ring) => strokes.filter((it) => it.instrument === ring);
-
-// The strokes that start at one moment are a beat. These are in the order that they sound.
-function beatsOf(strokes) {
-  return [...Map.groupBy(strokes, (it) => it.at).values()]
-    .map((beat) => ({ ...beat[0], chord: beat.map((it) => `${it.instrument}:${noteOf(it)}`).join() }))
-    .sort((a, b) => a.at - b.at);
-}
-
-function assertNear(actual, expected, within, what) {
-  assert(Math.abs(actual - expected) <= within, `${what} is ${actual}, and should be ${expected}`);
-}
 
 function peak(wave) { return wave.reduce((most, it) => Math.max(most, Math.abs(it)), 0); }
 
@@ -184,50 +164,10 @@ test("through a pinch on a trackpad, the slenthem's tune goes on in time", async
   for (let i = 2; i < tune.length; i++) assertNear(tune[i].at - tune[i - 1].at, 1.03, 0.16, "a beat");
 });
 
-// Plays at a depth, and returns the beats that were heard. Each step is a time to play for, and then
-// a time to stall for. A beat's `dueMs` is when it's heard on a page that has no stalls, and `number`
-// is its place in that page's `tune`.
-async function playThroughStalls(depth, steps) {
-  const [plain, stalled] = await Promise.all([false, true].map((doesStall) => site.inPage(
-    async (depth, steps, doesStall) => {
-      await listener.slide("Depth", depth);
-      await listener.wait(3_000);
-      await listener.click("Play");
-      const stalls = [];
-      for (const [playMs, stallMs] of steps) {
-        await listener.wait(playMs);
-        stalls.push({ fromMs: performance.now(), toMs: performance.now() + stallMs });
-        if (doesStall) listener.stallAudio(stallMs);
-        await listener.wait(stallMs);
-      }
-
-      await listener.wait(5_000);
-      await listener.click("Pause");
-      await listener.wait(1_000);
-      const hand = document.querySelector(".hand").getAttribute("transform");
-      return { strokes: listener.strokes, stalls, hand };
-    },
-    depth,
-    steps,
-    doesStall,
-  )));
-
-  assert.equal(stalled.hand, plain.hand, "the ring didn't keep turning");
-  const tune = beatsOf(plain.strokes);
-  let number = -1;
-  const beats = beatsOf(stalled.strokes).map(({ askedMs, heardMs, chord }) => {
-    number = tune.findIndex((it, i) => i > number && it.askedMs === askedMs && it.chord === chord);
-    assert(number >= 0, `the beat at ${heardMs} ms is out of turn, or isn't whole`);
-    return { number, heardMs, dueMs: tune[number].heardMs };
-  });
-
-  return { beats, tune, stalls: stalled.stalls };
-}
-
 test("when the audio clock stalls, no beat overtakes another, and they come back to time", async () => {
   // A stall is noticed as a beat is cued, so this puts them all through the beat and its notice.
   const steps = Array.from({ length: 40 }, (_, i) => [i === 0 ? 1_007 : 607, 400]);
-  const { beats, tune, stalls } = await playThroughStalls(7_000, steps);
+  const { beats, tune, stalls } = await playThroughStalls(site, 7_000, steps);
   for (let i = 1; i < beats.length; i++) {
     assert(beats[i].heardMs > beats[i - 1].heardMs, `beat ${beats[i].number} overtakes another`);
   }
@@ -258,7 +198,7 @@ test("a sound card that takes a moment to start loses no beat of a whole cycle",
 
 test("after a stall in the deepest ring, the missed beats are left out", async () => {
   for (const stallMs of [400, 3_000, 20_000]) {
-    const { beats, tune, stalls } = await playThroughStalls(7_000, [[2_000, stallMs]]);
+    const { beats, tune, stalls } = await playThroughStalls(site, 7_000, [[2_000, stallMs]]);
     for (let i = 1; i < beats.length; i++) {
       const gap = beats[i].heardMs - beats[i - 1].heardMs;
       assert(gap >= 70, `two beats are ${gap} ms apart, after a stall of ${stallMs}`);
@@ -289,7 +229,7 @@ test("at any depth, a stall of any length leaves a hole and not a heap", async (
       1 + below([3_000, 100, 300, 1_500][i % 4]),
     ]);
 
-    const { beats, tune, stalls } = await playThroughStalls(depth, steps);
+    const { beats, tune, stalls } = await playThroughStalls(site, depth, steps);
     for (let i = 1; i < beats.length; i++) {
       const gap = beats[i].heardMs - beats[i - 1].heardMs;
       assert(gap >= Math.floor(usualMs / 2), `two beats are ${gap} ms apart, at depth ${depth}`);
@@ -322,7 +262,7 @@ test("all the way out, the gongs are back within a second, or half a gap after a
     [[1_000, 2_450], [20, 4_500]],  // The second gong is cued in the stall, and left out.
     [[2_200, 1_250], [20, 3_500, 4_625]],  // It was cued before, and the third has to wait for it.
   ]) {
-    const { beats } = await playThroughStalls(0, [step]);
+    const { beats } = await playThroughStalls(site, 0, [step]);
     for (const [i, ms] of [...heard, 6_750].entries()) {
       assertNear(beats[i].heardMs - 3_000, ms, 10, `gong ${i}`);
     }

@@ -48,8 +48,11 @@
       }
     }
 
-    // As on a sound card, the clock moves a block of samples at a time.
-    get currentTime() { return Math.floor(this.playedMs * rate / 1000 / 256) * 256 / rate; }
+    // As on a sound card, the clock moves a buffer of samples at a time.
+    get currentTime() {
+      const size = Math.round(listener.bufferMs * rate / 1000);
+      return Math.floor(this.playedMs * rate / 1000 / size) * size / rate;
+    }
   };
 
   // Each instrument has one sample, which is how its strokes are told from the others'.
@@ -101,6 +104,9 @@
 
     // How long the sound card takes to start.
     startupMs: 0,
+
+    // How far the audio clock moves at a time.
+    bufferMs: 256_000 / rate,
 
     // All that the page has asked Web Audio to play. `at` is in seconds on the audio clock, while
     // `askedMs` and `heardMs` are on the page's.
