@@ -4,7 +4,9 @@ import assert from "node:assert/strict";
 import { readFileSync } from "node:fs";
 import { after, test } from "node:test";
 import { openSite } from "./support/chromium.mjs";
-import { assertNear, noteOf, playThroughStalls, strokesOf } from "./support/strokes.mjs";
+import {
+  assertNear, beatsOf, drawsFrom, noteOf, playThroughStalls, strokesOf,
+} from "./support/strokes.mjs";
 
 const prelude = readFileSync(new URL("support/listener.js", import.meta.url), "utf8");
 const site = await openSite(process.env.SITE, prelude);
@@ -45,6 +47,14 @@ test("with a large buffer, so do the slenthem's", async () => {
   await assertEven({ depth: 2_000, ms: 30_000, bufferMs: 171, ring: 2, count: 32, from: 5, gapMs: 875 });
 });
 
+test("a sound card with a large buffer that takes a moment to start loses no beat", async () => {
+  const chords = async (device) => beatsOf(await play(7_000, 2_000, device)).map((it) => it.chord);
+  const tune = await chords({});
+  for (const [bufferMs, startupMs] of [[82, 75], [171, 50], [200, 120]]) {
+    assert.deepEqual(await chords({ bufferMs, startupMs }), tune, `with a buffer of ${bufferMs} ms`);
+  }
+});
+
 test("with a large buffer, a stall leaves out the missed beats, and the music comes back", async () => {
   const { beats, tune, stalls: [{ toMs }] } =
     await playThroughStalls(site, 7_000, [[3_000, 3_000]], { bufferMs: 171 });
@@ -58,4 +68,71 @@ test("with a large buffer, a stall leaves out the missed beats, and the music co
   const back = beats.filter((it) => it.dueMs >= toMs + 1_000);
   assert.equal(back.length, tune.filter((it) => it.heardMs >= toMs + 1_000).length);
   for (const beat of back) assertNear(beat.heardMs, beat.dueMs, 60, "a beat after the stall");
+});
+
+// Each row is a depth and its usual gap. Just past a ring, the next one's beats are at their quickest.
+const rows = [[0, 2_250], [1_000, 1_375], [2_000, 875], [4_500, 242.2], [6_100, 101.9], [7_000, 140.6]];
+
+// Chromium's own clock has a head start, and takes a few milliseconds over each step.
+function drawDevice(below) {
+  return {
+    bufferMs: 200 - below(4) * below(6_600) / 100,
+    fillMs: below(2) * below(15),
+    headStartMs: below(2) * (200 + below(200)),
+    busyMs: below(2) * below(50),
+  };
+}
+
+test("with any buffer up to 200 ms, at any depth, every beat sounds once, in order and in time", async () => {
+  const below = drawsFrom(1);
+  for (const [depth, usualMs] of rows) {
+    const tune = beatsOf(await play(depth, 10_000)).filter((it) => it.at < 9.5).map((it) => it.chord);
+    for (let i = 0; i < 8; i++) {
+      const device = drawDevice(below), where = `at depth ${depth}, on ${JSON.stringify(device)}`;
+      const beats = beatsOf(await play(depth, 10_000, device)).slice(0, tune.length);
+      assert.deepEqual(beats.map((it) => it.chord), tune, `a beat is lost or out of turn ${where}`);
+      for (const [number, { at }] of beats.entries()) {
+        if ((number - 1) * usualMs < 2_000) continue;
+        assertNear(1000 * (at - beats[number - 1].at), usualMs, 10, `${where}, gap ${number}`);
+      }
+    }
+  }
+});
+
+test("with any buffer up to 200 ms, a stall of any length leaves a hole and not a heap", async () => {
+  const below = drawsFrom(2);
+  for (const [depth, usualMs] of [...rows, ...rows]) {
+    // A head start would hold more beats between the clock and the ear.
+    const device = { ...drawDevice(below), headStartMs: 0 };
+
+    // The first stall may start with the music.
+    const steps = Array.from({ length: 12 }, (_, i) => [
+      i === 0 && below(2) ? 0 : 2_000 + below(Math.floor(2 * usualMs)),
+      1 + below([3_000, 100, 300, 1_500][i % 4]),
+    ]);
+
+    const { beats, tune, stalls } = await playThroughStalls(site, depth, steps, device);
+    const where = `at depth ${depth}, on ${JSON.stringify(device)}`;
+    for (let i = 1; i < beats.length; i++) {
+      const gap = Math.round(1000 * (beats[i].at - beats[i - 1].at));
+      assert(gap >= Math.floor(usualMs / 2), `two beats are ${gap} ms apart ${where}`);
+    }
+
+    for (const [i, { fromMs, toMs }] of stalls.entries()) {
+      const when = `${where}, after a stall from ${fromMs} to ${toMs}`;
+      const nextMs = stalls[i + 1]?.fromMs ?? Infinity;
+
+      // On either page, the two clocks may be 60 ms apart.
+      const isLate = (beat) => beat.heardMs - beat.dueMs > 120;
+      const late = beats.filter((it) => fromMs < it.heardMs && it.heardMs <= nextMs && isLate(it));
+      assert(late.length <= 5, `${late.length} beats are late ${when}`);
+      for (const [number, { heardMs: dueMs }] of tune.entries()) {
+        if (dueMs < toMs + 1_250 || dueMs + 400 > nextMs) continue;
+        const at = beats.findIndex((it) => it.number === number);
+        assert(at >= 0, `the beat at ${dueMs} is left out ${when}`);
+        const hadToWait = depth === 0 && beats[at].heardMs - beats[at - 1].heardMs <= usualMs / 2 + 1;
+        assert(!isLate(beats[at]) || hadToWait, `the beat at ${dueMs} is late ${when}`);
+      }
+    }
+  }
 });

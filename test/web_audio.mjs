@@ -6,7 +6,7 @@ import { readFileSync } from "node:fs";
 import { after, test } from "node:test";
 import { openSite } from "./support/chromium.mjs";
 import {
-  assertNear, beatsOf, noteOf, playThroughStalls, slendroCents, strokesOf,
+  assertNear, beatsOf, drawsFrom, noteOf, playThroughStalls, slendroCents, strokesOf,
 } from "./support/strokes.mjs";
 
 const prelude = readFileSync(new URL("support/listener.js", import.meta.url), "utf8");
@@ -220,8 +220,7 @@ test("at any depth, a stall of any length leaves a hole and not a heap", async (
     [0, 2_250], [100, 1_150], [1_000, 1_375], [2_000, 875], [4_500, 242], [6_100, 101], [7_000, 140],
   ];
 
-  let seed = 1;
-  const below = (limit) => (seed = seed * 48_271 % 2_147_483_647) % limit;
+  const below = drawsFrom(1);
   for (const [depth, usualMs] of rows) {
     // The first stall starts with the music.
     const steps = Array.from({ length: 24 }, (_, i) => [

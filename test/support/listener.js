@@ -3,7 +3,7 @@
 {
   const rate = 48_000;
   const timers = new Map();
-  let nowMs = 0, lastTimer = 0, context;
+  let nowMs = 0, busyUntilMs = 0, seed = 1, lastTimer = 0, context;
 
   // As in a browser, sound may only start in a press, and a finger's press counts when it lifts.
   let pressedMs = -Infinity;
@@ -51,7 +51,9 @@
     // As on a sound card, the clock moves a buffer of samples at a time.
     get currentTime() {
       const size = Math.round(listener.bufferMs * rate / 1000);
-      return Math.floor(this.playedMs * rate / 1000 / size) * size / rate;
+      const filled = (this.playedMs + listener.headStartMs) * rate / 1000;
+      const unfilled = Math.max(0, 1 - (filled % size + 1) / (listener.fillMs * rate / 1000));
+      return Math.max(0, Math.floor(filled / size) - unfilled) * size / rate;
     }
   };
 
@@ -81,11 +83,7 @@
   };
 
   // Lets the page finish whatever it's doing.
-  const settle = () => new Promise((resolve) => {
-    const { port1, port2 } = new MessageChannel();
-    port1.onmessage = resolve;
-    port2.postMessage(0);
-  });
+  const settle = () => scheduler.postTask(() => {});
 
   async function control(name) {
     await settle();
@@ -105,8 +103,14 @@
     // How long the sound card takes to start.
     startupMs: 0,
 
-    // How far the audio clock moves at a time.
+    // How far the audio clock moves at a time, and how long it takes over that, as the buffer is
+    // filled. It may start this far ahead of what's heard.
     bufferMs: 256_000 / rate,
+    fillMs: 0,
+    headStartMs: 0,
+
+    // A slow page runs its timers only now and then, up to this long apart.
+    busyMs: 0,
 
     // All that the page has asked Web Audio to play. `at` is in seconds on the audio clock, while
     // `askedMs` and `heardMs` are on the page's.
@@ -116,6 +120,8 @@
       for (let i = 0; i < ms; i++) {
         nowMs += 1;
         context?.step();
+        if (nowMs < busyUntilMs) continue;
+        busyUntilMs = nowMs + (seed = seed * 48_271 % 2_147_483_647) % (listener.busyMs + 1);
         for (const [id, timer] of [...timers]) {
           if (timer.dueMs > nowMs || !timers.delete(id)) continue;
           timer.run();

@@ -21,6 +21,9 @@ export function beatsOf(strokes) {
     .sort((a, b) => a.at - b.at);
 }
 
+// Returns a function that draws a whole number below its limit. The same seed draws the same ones.
+export const drawsFrom = (seed) => (limit) => (seed = seed * 48_271 % 2_147_483_647) % limit;
+
 export function assertNear(actual, expected, within, what) {
   assert(Math.abs(actual - expected) <= within, `${what} is ${actual}, and should be ${expected}`);
 }
@@ -58,10 +61,14 @@ export async function playThroughStalls(site, depth, steps, device = {}) {
   assert.equal(stalled.hand, plain.hand, "the ring didn't keep turning");
   const tune = beatsOf(plain.strokes);
   let number = -1;
-  const beats = beatsOf(stalled.strokes).map(({ askedMs, heardMs, chord }) => {
-    number = tune.findIndex((it, i) => i > number && it.askedMs === askedMs && it.chord === chord);
+  const beats = beatsOf(stalled.strokes).map(({ at, askedMs, heardMs, chord }) => {
+    const find = (waitMs) => tune.findIndex((it, i) =>
+      i > number && it.chord === chord && it.askedMs <= askedMs && askedMs <= it.askedMs + waitMs);
+
+    // A beat may be kept back until a large buffer can be told from a stall.
+    number = find(0) < 0 && device.bufferMs ? find(400) : find(0);
     assert(number >= 0, `the beat at ${heardMs} ms is out of turn, or isn't whole`);
-    return { number, heardMs, dueMs: tune[number].heardMs };
+    return { number, at, heardMs, dueMs: tune[number].heardMs };
   });
 
   return { beats, tune, stalls: stalled.stalls };
