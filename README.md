@@ -35,7 +35,10 @@ It's written in Stet, whose pages are experimental. It has only been tried in Ch
   beats are left out, each with all its rings and the flute. At a steady depth, at most three are heard
   late, none follows another by less than half of their usual gap, and within a second the music is
   back with the needle. At depth 1.0 that half gap is itself over a second, so after a gong that was
-  heard late, the next may wait up to a third of a second. With no stall, no beat is left out.
+  heard late, the next may wait up to a third of a second.
+- **With no stall, no beat is left out,** with any sound buffer up to 200 ms. At a steady depth, from two
+  seconds after Play, each gap is within 10 ms of its usual length. A large buffer widens the figures for
+  a stall: up to five beats may be heard late, and the music is back within a second and a quarter.
 - **Hunt** for the seven motifs. Fireflies mark where one hides, and a flute sings it at its own
   depth. Press Catch, or tap the picture, while it plays or within about two seconds. If Catch misses,
   it gives a hint.
@@ -127,8 +130,8 @@ A beat is *cued* when the page hands it over to be sounded, a moment before it's
   runs on after Pause, it moves toward the last cued beat, and never past it.
 - **A beat is left out for a stall only once the sound has fallen over 60 ms behind.** It's left out whole,
   and those that are heard keep their order. At a steady depth, a stall pushes no two closer than half of
-  their usual gap. It's only tested that nothing else drops a beat while the sound is on, that at most
-  three are late, and that the music is back within a second.
+  their usual gap. It's only tested that nothing else drops a beat while the sound is on, that a large
+  buffer isn't taken for a stall, how many are late, and how soon the music is back.
 
 **Motifs and bookmarks**
 
@@ -154,6 +157,8 @@ app.stet. Those about the page's own calls assume Stet's model of a page, which 
   forward drags, and stalls of the audio clock at seven depths. It also renders the sound, to check that
   all eight instruments start within a millisecond and on the right note, that a ring fades in, and that
   the great gong doesn't clip.
+- A large buffer keeps time. test/buffers.mjs draws buffers of up to 200 ms at six depths, with and without
+  stalls, and on a page that's busy for up to 50 ms at a time.
 - While the browser has its audio suspended, beats are dropped, so that they don't all sound at once
   afterward. Only the first two after a click or a key press wait for it to start. The script checks
   that against a stand-in for the browser's rules.
@@ -180,6 +185,7 @@ allows no sound until a finger has lifted, so a drag is silent if it's your firs
 | picture/ | The camera, and the painting of the canvas |
 | views/ | The markup, with a style sheet beside each view |
 | player, composer, hunter, favorites, settings | The page's state |
+| clock | The page's own time |
 | hands, keyboard | Gestures and shortcuts |
 
 It uses Stet's look, icons, gestures, tabs, dialog, toasts, tooltips, shortcuts and undo. It leaves

@@ -1,4 +1,5 @@
 // The player owns the playhead, moves it as time passes, and sounds what it reaches.
+import ./clock { clock_ms }
 import ./composer
 import ./hunter
 import ./rules/depth {
@@ -34,7 +35,6 @@ pub var previewed: (Motif, Int)? = none
 var is_held = false
 var plucked_ms = 0
 
-var opened_at = Clock.monotonic()
 var caught_up_ms = 0
 
 pub live is_sounding = @is_playing or @is_held
@@ -218,6 +218,3 @@ fn strike(tick: Tick, due_us: Int) {
   gap_us = cycle_ms(depth) * 1000 / finest_ring(depth).beats
   if not tones.is_empty() { Speaker.play(tones, @caught_up_ms * 1000, due_us, gap_us) }
 }
-
-// Counting from one moment means that the fractions of a millisecond aren't lost at each step.
-fn clock_ms() -> Int { (Clock.monotonic() - @opened_at).ms() }

@@ -10,21 +10,37 @@ const largest_drift_us = 60_000
 // A beat that was late for its notice doesn't run into the next, which is kept this far behind it.
 const least_gap_us = 20_000
 
+// The reading that the clocks were matched by may have been a whole buffer out of date. For this
+// long afterward, a better one takes its place.
+const matching_us = 800_000
+
 // `lead_us` is how far the audio clock is ahead of the player's. The next two are the moments, on
 // each clock, of the beat that's due last. `reading_us` is what the audio clock said some time ago.
 // `has_stalled` holds from when it's found to have lost time until a beat is on time again.
+// `matched_at_us` is when a gap between the clocks was last closed.
 pub type AudioClock {
   lead_us: Int = 0,
   last_due_us: Int = -1,
   last_start_us: Int = 0,
   reading_us: Int? = none,
   has_stalled: Bool = false,
+  matched_at_us: Int = 0,
 }
 
 pub fn AudioClock.new() -> AudioClock { AudioClock {} }
 
 // A clock that has lost time, and still says this at the next beat, is standing still.
 pub fn AudioClock.set_reading(edit self, audio_us: Int?) { @reading_us = audio_us }
+
+pub fn AudioClock.improve_match(edit self, now_us: Int, audio_now_us: Int) {
+  claim identical(self, AudioClock { ..old self, lead_us: @lead_us })
+
+  // It can't hide a stall, or upset the rhythm once that has settled.
+  claim @lead_us >= old @lead_us
+  claim if now_us >= @matched_at_us + matching_us { @lead_us == old @lead_us }
+
+  if now_us - @matched_at_us < matching_us { @lead_us = max(@lead_us, audio_now_us - now_us) }
+}
 
 // When to start a beat that's due at `due_us`, given what the two clocks say now. It's none if the
 // beat was missed in a stall. `gap_us` is the usual time from one beat to the next.
@@ -59,6 +75,11 @@ pub fn AudioClock.start_for(
     2 * (start_us - old @last_start_us) >= min(gap_us, due_us - old @last_due_us)
   }
 
+  // That goes on until one is heard on time, so a run of overdue beats can't come in a rush.
+  claim if result is some(start_us) and is_after_stall and due_us > old @last_due_us >= 0 {
+    @has_stalled == (start_us > due_us + @lead_us)
+  }
+
   // Once the clock is moving, a beat that's due that long after the last one's start is heard.
   claim if old @reading_us != audio_now_us
       and 2 * (due_us + @lead_us - old @last_start_us) >= gap_us {
@@ -87,7 +108,13 @@ pub fn AudioClock.start_for(
   }
 
   @reading_us = audio_now_us
-  @lead_us += if error.abs() > largest_drift_us { error } else { error / 100 }
+  if error.abs() > largest_drift_us {
+    @lead_us += error
+    @matched_at_us = now_us
+  } else {
+    @lead_us += error / 100
+  }
+
   on_time_us = max(due_us + @lead_us, audio_now_us + least_notice_us)
   if due_us <= @last_due_us { return on_time_us }
   apart_us = due_us - @last_due_us
@@ -99,7 +126,7 @@ pub fn AudioClock.start_for(
 
   start_us = max(on_time_us, @last_start_us + room_us)
   if @has_stalled and start_us - on_time_us > longest_wait_us(gap_us) { return none }
-  if start_us == on_time_us { @has_stalled = false }
+  if start_us == due_us + @lead_us { @has_stalled = false }
   @last_start_us = start_us
   @last_due_us = due_us
   start_us

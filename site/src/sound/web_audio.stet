@@ -1,12 +1,18 @@
 // The real speaker, which plays through the browser's Web Audio.
 import browser
+import ../clock { clock_ms }
 import ../rules/ring { Ring }
 import ./audio_clock { AudioClock }
 import ./mix { Tone, seating }
 import ./samples { breath_of_flute, echo_of_hall, stroke_of }
+import ./smooth_clock { SmoothClock, longest_step_us, reading_gap_us }
 import ./speaker { Speaker }
 import ./voices { voice_of }
 
+// An ordinary buffer's step is less than this.
+const large_step_us = 30_000
+
+data Beat { tones: List<Tone>, due_us: Int, gap_us: Int }
 data Instrument { sample: AudioBuffer, seat: AudioNode }
 data Hall { context: AudioContext, struck: List<Instrument>, flute: Instrument, volume: GainNode }
 
@@ -16,6 +22,13 @@ var hall: Hall? = none
 var master_gain = 1.0
 
 var audio_clock = AudioClock()
+var smooth_clock = SmoothClock(0, 0)
+
+// A large buffer looks like a stall until the clock's first step. So the beats that have just been
+// left out get another chance if its steps turn out to be larger than was known, until one is
+// heard.
+var left_out: List<Beat> = []
+var has_another_chance = false
 
 // A context that has been asked to start in a click or a key press will soon be running. These say
 // whether that's under way, and how many beats it has been given meanwhile.
@@ -28,6 +41,7 @@ pub WebAudio is Speaker {
   fn wake(self) -> Bool { open_hall() }
 
   fn play(self, tones: [Tone], now_us: Int, due_us: Int, gap_us: Int) {
+    read_clock()
     strike_all(tones, now_us, due_us, gap_us)
   }
 
@@ -35,7 +49,12 @@ pub WebAudio is Speaker {
 }
 
 fn open_hall() -> Bool {
-  if @hall is none and window.supports("AudioContext") { @hall = build_hall(AudioContext()) }
+  if @hall is none and window.supports("AudioContext") {
+    room = build_hall(AudioContext())
+    @smooth_clock = SmoothClock(clock_ms() * 1000, time_us(room.context))
+    @hall = room
+  }
+
   context = @hall?.context else return false
   if context.state != :running { resume(context) }
   true
@@ -59,11 +78,43 @@ fn strike_all(tones: [Tone], now_us: Int, due_us: Int, gap_us: Int) {
     @early_beats += 1
   }
 
-  start_us = @audio_clock.start_for(due_us, gap_us, now_us, time_us(room.context)) else return
+  start_us = @audio_clock.start_for(due_us, gap_us, now_us, @smooth_clock.time_us)
+    else return @left_out.push(Beat { tones, due_us, gap_us })
+
+  @left_out.clear()
+  @has_another_chance = false
   strike_together(room, tones, start_us)
 }
 
 fn time_us(context: AudioContext) -> Int { (context.current_time * 1e6).round().to_int_clamped() }
+
+// The clock's steps can only be seen by reading it much more often than they come.
+task watch_for_steps {
+  await until @hall is not none
+  loop {
+    read_clock()
+    await sleep(Duration.from_ms(reading_gap_us / 1000))
+  }
+}
+
+fn read_clock() {
+  context = @hall?.context else return
+  now_us = clock_ms() * 1000
+  known_step_us = @smooth_clock.step_us
+  @smooth_clock.read(now_us, time_us(context))
+  @audio_clock.improve_match(now_us, @smooth_clock.time_us)
+  @left_out.retain(beat => now_us - beat.due_us <= longest_step_us)
+  if @smooth_clock.step_us - known_step_us >= large_step_us {
+    // The buffer may still be filling, so this reading is no proof that time was lost.
+    @audio_clock.set_reading(@smooth_clock.time_us)
+    @has_another_chance = true
+  }
+
+  if not @has_another_chance { return }
+  for beat in replace(edit @left_out, []) {
+    strike_all(beat.tones, now_us, beat.due_us, beat.gap_us)
+  }
+}
 
 // Slow beats read the audio clock too seldom to tell a stall that's over from one that isn't.
 task watch_for_stalls {
@@ -77,7 +128,8 @@ task watch_for_stalls {
 
 fn running_time_us() -> Int? {
   context = try @hall?.context
-  if context.state == :running { time_us(context) } else { none }
+  read_clock()
+  if context.state == :running { @smooth_clock.time_us } else { none }
 }
 
 fn strike_together(room: Hall, tones: [Tone], start_us: Int) {
