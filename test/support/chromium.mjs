@@ -63,26 +63,41 @@ export async function openSite(folder, prelude) {
   );
 
   const send = connect(child);
-  return {
-    // Calls `steps` inside a newly opened page that has nothing saved, and returns its result.
-    async inPage(steps, ...args) {
-      const { browserContextId } = await send("Target.createBrowserContext");
-      const tab = await send("Target.createTarget", { url: "about:blank", browserContextId });
-      const { sessionId } = await send("Target.attachToTarget", { ...tab, flatten: true });
-      await send("Page.enable", {}, sessionId);
-      await send("Page.addScriptToEvaluateOnNewDocument", { source: prelude }, sessionId);
-      await send("Page.navigate", { url: `http://127.0.0.1:${server.address().port}` }, sessionId);
-      const expression = `listener.ready.then(() => (${steps})(...${JSON.stringify(args)}))`;
-      const { result, exceptionDetails } = await send(
-        "Runtime.evaluate",
-        { expression, awaitPromise: true, returnByValue: true },
-        sessionId,
-      );
 
+  // Calls `steps` with a newly opened page that has nothing saved, and returns its result. `device`
+  // has the commands that set the browser up, and their parameters.
+  async function withPage(device, steps) {
+    const { browserContextId } = await send("Target.createBrowserContext");
+    const tab = await send("Target.createTarget", { url: "about:blank", browserContextId });
+    const { sessionId } = await send("Target.attachToTarget", { ...tab, flatten: true });
+    const page = {
+      send: (method, params) => send(method, params, sessionId),
+
+      // Calls a function inside the page.
+      async run(inside, ...args) {
+        const expression = `listener.ready.then(() => (${inside})(...${JSON.stringify(args)}))`;
+        const { result, exceptionDetails } =
+          await page.send("Runtime.evaluate", { expression, awaitPromise: true, returnByValue: true });
+
+        if (exceptionDetails) throw new Error(result.description);
+        return result.value;
+      },
+    };
+
+    try {
+      for (const [method, params] of Object.entries(device)) await page.send(method, params);
+      await page.send("Page.enable");
+      await page.send("Page.addScriptToEvaluateOnNewDocument", { source: prelude });
+      await page.send("Page.navigate", { url: `http://127.0.0.1:${server.address().port}` });
+      return await steps(page);
+    } finally {
       await send("Target.disposeBrowserContext", { browserContextId });
-      if (exceptionDetails) throw new Error(result.description);
-      return result.value;
-    },
+    }
+  }
+
+  return {
+    withPage,
+    inPage: (inside, ...args) => withPage({}, (page) => page.run(inside, ...args)),
 
     async close() {
       await Promise.all([once(child, "exit"), send("Browser.close").catch(() => {})]);

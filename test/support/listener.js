@@ -136,6 +136,12 @@
     // The system takes the sound away, as for a phone call.
     suspendAudio(ms) { context.suspendedUntilMs = nowMs + ms; },
 
+    // Where a control is in the window.
+    async middleOf(name) {
+      const box = (await control(name)).getBoundingClientRect();
+      return { x: box.x + box.width / 2, y: box.y + box.height / 2 };
+    },
+
     async click(name) {
       pressedMs = nowMs;
       (await control(name)).click();
