@@ -4,6 +4,7 @@ import assert from "node:assert/strict";
 import { readFileSync } from "node:fs";
 import { after, test } from "node:test";
 import { openSite } from "./support/chromium.mjs";
+import { drawsFrom } from "./support/strokes.mjs";
 
 const prelude = readFileSync(new URL("support/listener.js", import.meta.url), "utf8");
 const site = await openSite(process.env.SITE, prelude);
@@ -48,4 +49,82 @@ test("on a phone, two taps in one spot go on by two rows, however near the page'
       }
     }
   }
+});
+
+// In the last of these it's the panel that scrolls, and not the page.
+const screens = [[320, 568], [390, 844], [667, 375], [800, 1_000], [1_280, 560]];
+
+test("from any row to the next, on any screen and in large text, the row's buttons stay put", async () => {
+  for (const [width, height] of screens) {
+    for (const fontSize of ["100%", "150%"]) {
+      const moves = await site.withPage(touchScreen(width, height), (page) => page.run(async (fontSize) => {
+        const names = ["Earlier", "Later", "Repeat"], moves = [];
+        const places = async () => JSON.stringify(await Promise.all(names.map(listener.middleOf)));
+        document.documentElement.style.fontSize = fontSize;
+        await listener.click("Compose");
+        for (let ring = 3; ring < 8; ring++) {
+          await listener.slide("Depth", 1_000 * ring);
+          await listener.wait(2_000);
+          for (const name of names.flatMap((it) => Array(2 ** (ring - 2)).fill(it))) {
+            // A gong or a locked note replies, and the reply goes with its row.
+            document.querySelector(".arrow + .note, .locked")?.click();
+            await places();
+            for (const box of document.querySelectorAll("html, .sheet")) box.scrollTop = box.scrollHeight;
+            const title = document.querySelector("#row-title").textContent, before = await places();
+            await listener.click(name);
+            if (await places() !== before) moves.push(`${name} from ${title}`);
+          }
+        }
+
+        return moves;
+      }, fontSize));
+
+      assert.deepEqual(moves, [], `on ${width} by ${height}, with text at ${fontSize}`);
+    }
+  }
+});
+
+// This runs in the page. It scrolls one of the controls to some height, and says where it is.
+async function aim(groupDraw, controlDraw, heightDraw) {
+  if (!document.querySelector(".caught")) await listener.store("hunt", { found: ["frog", "moth"] });
+  const nameOf = (it) => it.ariaLabel ?? it.textContent.trim();
+  const isQuiet = (it) => it.checkVisibility() && !/^(Play|Visit|Hear)/.test(nameOf(it));
+  const selectors = document.querySelector("dialog[open]")
+    ? ["dialog button"]
+    : ["[role=tab]", ".sheet button", ".transport button", ".bookmark", ".toasts button"];
+
+  const groups = selectors
+    .map((it) => [...document.querySelectorAll(it)].filter(isQuiet))
+    .filter((it) => it.length > 0);
+
+  const group = groups[groupDraw % groups.length], control = group[controlDraw % group.length];
+  control.scrollIntoView({ block: "nearest" });
+  scrollBy(0, control.getBoundingClientRect().y - heightDraw % (innerHeight - 50));
+  for (const motion of document.getAnimations()) motion.cancel();
+  const box = control.getBoundingClientRect();
+  const spot = { x: box.x + box.width / 2, y: box.y + box.height / 2 };
+  return control.contains(document.elementFromPoint(spot.x, spot.y)) && { name: nameOf(control), spot };
+}
+
+test("a second tap on any quiet control, whatever takes its place, leaves the page paused at its place", async () => {
+  const below = drawsFrom(1), tapped = new Set();
+  for (const [width, height] of screens) {
+    await site.withPage(touchScreen(width, height), async (page) => {
+      for (let i = 0; i < 50; i++) {
+        const { name, spot } = await page.run(aim, below(1_000), below(1_000), below(10_000));
+        if (!spot) continue;
+        tapped.add(name);
+        await tap(page, spot);
+        await tap(page, { x: spot.x + below(9) - 4, y: spot.y + below(9) - 4 });
+        const state = await page.run(async () => {
+          await listener.wait(600);
+          return [document.querySelector(".play").textContent, document.querySelector(".hand").getAttribute("transform")];
+        });
+
+        assert.deepEqual(state, ["Play", "rotate(0.0)"], `two taps on ${name}, on ${width} by ${height}`);
+      }
+    });
+  }
+
+  for (const name of ["Compose", "Undo", "Cancel", "Hide them"]) assert(tapped.has(name), `${name} wasn't tried`);
 });
