@@ -53,6 +53,7 @@ picture and composing, and lists the keys.
 - **The row** in the Compose tab has the notes of the ring that the dial names, sixteen at a time.
   Opening the tab, or changing ring, shows those that hold the needle. The row then stays put, and marks
   the beat at the needle. Earlier and Later page round the cycle, and are disabled if one row holds it all.
+  They and Repeat stay where they are on the screen from row to row, however the page is scrolled.
 - **Play from here** turns to the row's first beat and plays it, even if it was the last one heard. If
   it's already cued, it sounds just once. Nothing else in the tab moves your place.
 - **A gong** is raised or lowered by its arrows, a step at a time, from low 6 to middle 6.

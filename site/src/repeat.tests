@@ -152,7 +152,7 @@ test "on a phone, Repeat fits and stays under her finger, and About explains it"
   for name in ["Compose", "Earlier", "Repeat"] { tab.tap(name) }
   expect title(tab) == "Gambang, beats 1 to 16" and enabled(tab) == "Undo, Restore the original"
 
-  // This row has a gong's arrows, so it's taller than the next.
+  // This row has a gong's arrows, and the next has none.
   place = middle_of(tab, "Repeat")
   tab.tap("Repeat")
   expect title(tab) == "Gambang, beats 17 to 32" and middle_of(tab, "Repeat") == place

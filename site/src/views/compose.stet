@@ -36,7 +36,6 @@ pub view Compose() {
     <button class="ghost" disabled={@row.is_whole_cycle()} on.click={@row = @row.later()}>
       "Later"<Icon name={icons.chevron_right}/>
     </button>
-    // It's above the notes, whose height varies, so that it stays under a finger from row to row.
     <button class="ghost" disabled={@row.is_whole_cycle()} on.click={repeat_figure()}>
       <Icon name={icons.repeat}/>"Repeat"
     </button>

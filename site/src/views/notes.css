@@ -1,5 +1,7 @@
 /* Sixteen notes are too many for one line of a phone, so they take two. */
 .notes {
+  --arrow-height: 2.75rem;
+
   display: flex;
   flex-wrap: wrap;
   align-items: center;
@@ -11,6 +13,10 @@
 }
 
 li { width: 12.5%; margin: 0 }
+
+/* A row with no gong keeps the room for one's arrows. If the page got shorter, the browser might
+   scroll it, and move the buttons from under her finger. Nor may a long reply change its height. */
+.notes:not(:has(.arrow)) { padding-bottom: calc(2 * var(--arrow-height)) }
 
 .note {
   display: grid;
@@ -50,7 +56,7 @@ small { display: flex; align-items: center; gap: 1px; color: var(--faint); font-
   display: grid;
   place-content: center;
   width: 100%;
-  height: 2.75rem;
+  height: var(--arrow-height);
   padding: 0;
   border-radius: 0.6rem;
   color: var(--gold);
@@ -59,4 +65,4 @@ small { display: flex; align-items: center; gap: 1px; color: var(--faint); font-
 
 .arrow:disabled { opacity: 0.25 }
 
-.refusal { min-height: 1.3em; margin: 0; font: italic 1rem / 1.3 var(--font-heading); text-align: center }
+.refusal { height: 1.3em; margin: 0; font: italic 1rem / 1.3 var(--font-heading); text-align: center }
