@@ -22,6 +22,8 @@ It's written in Stet, whose pages are experimental. It has only been tried in Ch
   never strays more than 16 pixels from where it landed, however long it lasts. It doesn't turn the
   ring, pluck a bead or make the music wait. A press that strays further is a drag, even if it comes
   back, and the ring follows it from where it landed.
+- **One tap too many** on a tab, a dialog or a toast does nothing, though something else has taken its
+  place. That lasts a second if it's the picture, and half a second if it's another control.
 - **Drag** to turn the ring by hand, which plays it like a music box. A finger might be the first of
   a pinch, so its drag is silent until it has gone 48 pixels and lasted a quarter of a second, or
   lifts. If a second finger lands before then, anywhere on the page, or the touch is interrupted, the

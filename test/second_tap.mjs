@@ -15,9 +15,11 @@ const touchScreen = (width, height) => ({
   "Emulation.setTouchEmulationEnabled": { enabled: true },
 });
 
+// It's timed by the page's stopped clock, so that two taps are as quick on a slow machine.
 async function tap(page, spot) {
-  await page.send("Input.dispatchTouchEvent", { type: "touchStart", touchPoints: [spot] });
-  await page.send("Input.dispatchTouchEvent", { type: "touchEnd", touchPoints: [] });
+  const timestamp = await page.run(() => (performance.timeOrigin + performance.now()) / 1_000);
+  await page.send("Input.dispatchTouchEvent", { type: "touchStart", touchPoints: [spot], timestamp });
+  await page.send("Input.dispatchTouchEvent", { type: "touchEnd", touchPoints: [], timestamp });
   await page.run(() => listener.wait(200));
 }
 
@@ -118,7 +120,8 @@ test("a second tap on any quiet control, whatever takes its place, leaves the pa
         await tap(page, { x: spot.x + below(9) - 4, y: spot.y + below(9) - 4 });
         const state = await page.run(async () => {
           await listener.wait(600);
-          return [document.querySelector(".play").textContent, document.querySelector(".hand").getAttribute("transform")];
+          const hand = document.querySelector(".hand").getAttribute("transform");
+          return [document.querySelector(".play").textContent, hand];
         });
 
         assert.deepEqual(state, ["Play", "rotate(0.0)"], `two taps on ${name}, on ${width} by ${height}`);
@@ -127,4 +130,21 @@ test("a second tap on any quiet control, whatever takes its place, leaves the pa
   }
 
   for (const name of ["Compose", "Undo", "Cancel", "Hide them"]) assert(tapped.has(name), `${name} wasn't tried`);
+});
+
+test("a tap where the dialog's button was does start the music, a second later", async () => {
+  await site.withPage(touchScreen(390, 844), async (page) => {
+    const spot = await page.run(async () => {
+      await listener.store("hunt", { found: ["frog", "moth"] });
+      await listener.click("Hide them all again");
+      await listener.wait(1_000);
+      return listener.middleOf("Cancel");
+    });
+
+    for (const [waitMs, button] of [[0, "Play"], [0, "Play"], [600, "Pause"]]) {
+      await page.run((ms) => listener.wait(ms), waitMs);
+      await tap(page, spot);
+      assert.equal(await textOf(page, ".play"), button);
+    }
+  });
 });

@@ -2,6 +2,7 @@
 // zooms.
 import browser
 import extra/gestures { Motion, Pointers }
+import ./clock { clock_ms }
 import ./hunter
 import ./picture/camera { Camera, Point }
 import ./player
@@ -22,6 +23,11 @@ const longest_tap_pixels = 16.0
 const second_finger_wait = 250ms
 const longest_slip_pixels = 48.0
 
+// A press on a tab, a dialog or a toast may leave the picture in its place. A tap this soon after
+// it, and this near, wasn't meant for the picture. Stet drops one that lands on another control.
+const double_tap_ms = 1_000
+const double_tap_pixels = 24.0
+
 // A slip remembers how far the finger has gone. A pinch lasts until every finger has lifted.
 type Gesture = resting | slipping(across: F64, down: F64) | dragging | pinching
 
@@ -30,6 +36,9 @@ var gesture = Gesture.resting
 
 // Where the press landed, while it may still be a tap. Until then, the player isn't told of it.
 var landing: Point? = none
+
+// Where in the window the latest press off the picture was, and when.
+var last_elsewhere: (Point, Int)? = none
 
 pub fn press(event: PointerEvent) {
   claim never uses Playhead.turn_by
@@ -45,6 +54,9 @@ pub fn press_anywhere(event: PointerEvent) {
   claim never uses Playhead.turn_by
 
   if @pointers.count() > 0 and @gesture != :dragging and is_second_finger(event) { start_pinch() }
+  if @pointers.count() == 0 {
+    @last_elsewhere = (Point { x: event.client_x, y: event.client_y }, clock_ms())
+  }
 }
 
 fn is_second_finger(event: PointerEvent) -> Bool {
@@ -107,9 +119,18 @@ pub fn lift(event: PointerEvent) {
   // The library's own tap is a still one, which counts even if a finger rests off the picture.
   is_tap = @pointers.lift(event) or @landing is not none
   if @pointers.count() > 0 { return }
-  if is_tap { return tap() }
+  if is_tap {
+    return if is_tap_too_many(event) { rest() } else { tap() }
+  }
+
   keep_slip()
   rest()
+}
+
+fn is_tap_too_many(event: PointerEvent) -> Bool {
+  (spot, ms) = @last_elsewhere else return false
+  pixels = (event.client_x - spot.x).hypot(event.client_y - spot.y)
+  clock_ms() - ms < double_tap_ms and pixels <= double_tap_pixels
 }
 
 fn tap() {
