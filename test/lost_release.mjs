@@ -1,0 +1,88 @@
+#!/usr/bin/env node
+// Leaves out the mouse's release, as a context menu may. A page test's mouse always reports it.
+import assert from "node:assert/strict";
+import { readFileSync } from "node:fs";
+import { after, test } from "node:test";
+import { openSite } from "./support/chromium.mjs";
+import { assertNear, noteOf, strokesOf } from "./support/strokes.mjs";
+
+const prelude = readFileSync(new URL("support/listener.js", import.meta.url), "utf8");
+const site = await openSite(process.env.SITE, prelude);
+after(() => site.close());
+
+const desktop = {
+  "Emulation.setDeviceMetricsOverride": { width: 1_280, height: 720, deviceScaleFactor: 1, mobile: false },
+};
+
+// Calls `steps` with a mouse, whose places are offsets from the middle of the picture. Returns what
+// was heard, and the page's button and hand at the end.
+function withMouse(isPlaying, steps) {
+  return site.withPage(desktop, async (page) => {
+    const box = await page.run(async (isPlaying) => {
+      await listener.wait(1_000);
+      if (isPlaying) await listener.click("Play");
+      return document.querySelector("canvas").getBoundingClientRect().toJSON();
+    }, isPlaying);
+
+    const send = (type, across, down, button, buttons) => page.send("Input.dispatchMouseEvent", {
+      type, x: box.width / 2 + across, y: box.height / 2 + down, button, buttons,
+    });
+
+    const read = () => page.run(() => ({
+      strokes: listener.strokes,
+      button: document.querySelector(".play").textContent,
+      hand: document.querySelector(".hand").getAttribute("transform"),
+    }));
+
+    await steps({
+      press: (across, down) => send("mousePressed", across, down, "left", 1),
+      drag: (across, down) => send("mouseMoved", across, down, "left", 1),
+      release: (across, down) => send("mouseReleased", across, down, "left", 0),
+      hover: (across, down) => send("mouseMoved", across, down, "none", 0),
+      wait: (ms) => page.run((ms) => listener.wait(ms), ms),
+      read,
+    });
+
+    return read();
+  });
+}
+
+test("after a press with no release, the mouse plucks nothing and the music keeps its time", async () => {
+  const { strokes } = await withMouse(true, async (mouse) => {
+    await mouse.wait(1_000);
+    await mouse.press(0, -150);
+    await mouse.hover(-200, -150);
+    await mouse.wait(4_000);
+  });
+
+  const tune = strokesOf(strokes, 2);
+  assert.deepEqual(tune.map(noteOf), [0, 1, 2, 4, 3, 3]);
+  for (let i = 2; i < tune.length; i++) assertNear(tune[i].heardMs - tune[i - 1].heardMs, 875, 1, "a gap");
+});
+
+test("on a paused page that press is no tap, and the next click is", async () => {
+  const { button } = await withMouse(false, async (mouse) => {
+    await mouse.press(0, -150);
+    await mouse.hover(-200, -150);
+    await mouse.wait(1_000);
+    assert.deepEqual(await mouse.read(), { strokes: [], button: "Play", hand: "rotate(0.0)" });
+    await mouse.press(-200, -150);
+    await mouse.release(-200, -150);
+  });
+
+  assert.equal(button, "Pause");
+});
+
+test("a drag with no release keeps its turn, and the music goes on from there", async () => {
+  const { hand } = await withMouse(true, async (mouse) => {
+    await mouse.press(0, -150);
+    await mouse.drag(-150, 0);
+    await mouse.wait(500);
+    await mouse.hover(0, 150);
+    await mouse.hover(150, 0);
+    await mouse.wait(3_520);
+  });
+
+  // That's a quarter of the cycle by hand, and a quarter by playing.
+  assertNear(parseFloat(hand.slice("rotate(".length)), 180, 1, "the hand");
+});
