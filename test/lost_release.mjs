@@ -4,7 +4,7 @@ import assert from "node:assert/strict";
 import { readFileSync } from "node:fs";
 import { after, test } from "node:test";
 import { openSite } from "./support/chromium.mjs";
-import { assertNear, noteOf, strokesOf } from "./support/strokes.mjs";
+import { assertNear, drawsFrom, noteOf, strokesOf } from "./support/strokes.mjs";
 
 const prelude = readFileSync(new URL("support/listener.js", import.meta.url), "utf8");
 const site = await openSite(process.env.SITE, prelude);
@@ -39,6 +39,8 @@ function withMouse(isPlaying, steps) {
       drag: (across, down) => send("mouseMoved", across, down, "left", 1),
       release: (across, down) => send("mouseReleased", across, down, "left", 0),
       hover: (across, down) => send("mouseMoved", across, down, "none", 0),
+      dragRight: (across, down) => send("mouseMoved", across, down, "right", 2),
+      finger: (type, across) => page.run((type, across) => listener.point(type, "touch", across, -150), type, across),
       wait: (ms) => page.run((ms) => listener.wait(ms), ms),
       read,
     });
@@ -85,4 +87,48 @@ test("a drag with no release keeps its turn, and the music goes on from there", 
 
   // That's a quarter of the cycle by hand, and a quarter by playing.
   assertNear(parseFloat(hand.slice("rotate(".length)), 180, 1, "the hand");
+});
+
+// The model is a page that does get the release. A press that never became a drag is left out of
+// it, since that isn't a tap.
+test("however a press goes, once its button is up the page is as if it had been told", async () => {
+  for (let seed = 1; seed <= 12; seed++) {
+    const [told, untold] = await Promise.all([true, false].map((isTold) => withMouse(seed % 3 > 0, async (mouse) => {
+      const below = drawsFrom(seed * 7_919);
+      for (let press = 0; press < 4; press++) {
+        let across = below(400) - 200;
+        const drags = below(3);
+        await mouse.wait(below(1_000));
+        if (drags > 0 || !isTold) await mouse.press(across, -150);
+        for (let i = 0; i < drags; i++) {
+          await mouse.drag(across += (20 + below(80)) * (below(3) ? -1 : 1), -150);
+          await mouse.wait(below(200));
+        }
+
+        if (drags > 0 && isTold) await mouse.release(across, -150);
+
+        // It's next seen close by, across the picture or over the panel, perhaps with another button down.
+        const move = below(4) ? mouse.hover : mouse.dragRight;
+        await move([across + 1, -across, 600][below(3)], -149);
+        await mouse.wait(below(500));
+        await move(across, 150);
+      }
+
+      await mouse.wait(1_000);
+    })));
+
+    assert.deepEqual(untold, told, `with seed ${seed}`);
+  }
+});
+
+test("a mouse that moves by doesn't end a finger's drag", async () => {
+  const { hand } = await withMouse(false, async (mouse) => {
+    await mouse.finger("pointerdown", 0);
+    await mouse.finger("pointermove", -40);
+    await mouse.hover(100, 100);
+    await mouse.finger("pointermove", -150);
+    await mouse.finger("pointerup", -150);
+  });
+
+  assert.equal(hand, "rotate(45.0)");
 });

@@ -165,7 +165,7 @@
       const box = document.querySelector("canvas").getBoundingClientRect();
       await listener.send(new PointerEvent(type, {
         bubbles: true,
-        pointerId: 1,
+        pointerId: pointerType === "mouse" ? 1 : 2,
         pointerType,
         isPrimary: true,
         buttons: type === "pointerup" ? 0 : 1,
