@@ -29,6 +29,8 @@ It's written in Stet, whose pages are experimental. It has only been tried in Ch
   lifts. If a second finger lands before then, anywhere on the page, or the touch is interrupted, the
   ring springs back. A second finger that lands after the 48 pixels and the quarter of a second keeps
   the turn. A pinch needs both fingers on the picture to zoom.
+- **If the mouse's release is lost,** as to a context menu, its press is over as soon as it moves with the
+  button up. That move turns nothing, and the press isn't a tap. A turn is kept, and the music goes on.
 - **A drag forward never sounds a beat twice.** A beat that's already cued sounds at its own moment,
   and its bead isn't plucked. A later bead waits for it. Turning back plucks the bead that it passes,
   and after any turn back, however slight, each beat sounds again as it comes to the needle.

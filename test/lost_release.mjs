@@ -29,7 +29,7 @@ function withMouse(isPlaying, steps) {
     });
 
     const read = () => page.run(() => ({
-      strokes: listener.strokes,
+      strokes: listener.strokes.map(({ instrument, ratio, heardMs }) => ({ instrument, ratio, heardMs })),
       button: document.querySelector(".play").textContent,
       hand: document.querySelector(".hand").getAttribute("transform"),
     }));

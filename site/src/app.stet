@@ -40,6 +40,7 @@ claim never uses Playhead.new
 view Page() {
   <main
     class="page dark"
+    on.mount={hands.watch_for_lost_release()}
     on.keydown={keyboard.press(event)}
     on.pointerdown={hands.press_anywhere(event)}
   >

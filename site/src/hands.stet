@@ -168,6 +168,20 @@ fn rings_for_wheel(event: PointerEvent) -> F64 {
 
 fn rings_for_pinch(motion: Motion) -> F64 { motion.scale.ln() / growth_per_ring.ln() }
 
+// A context menu may swallow the mouse's release, so its press is over once it moves with the
+// button up. That's heard anywhere on the page, and before the picture hears of the move.
+pub fn watch_for_lost_release() {
+  document.on_pointermove(event => end_if_up(event), capture: true)
+}
+
+fn end_if_up(event: browser.PointerEvent) {
+  claim never uses Playhead.turn_by
+  claim never uses player.play
+
+  is_up = event.pointer_type != "touch" and event.buttons & 1 == 0
+  if is_up and @pointers.count() > 0 { cancel(PointerEvent { id: event.pointer_id }) }
+}
+
 // A button that's let go in another window may never be reported.
 task rest_on_blur {
   loop {
