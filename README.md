@@ -35,6 +35,8 @@ It's written in Stet, whose pages are experimental. It has only been tried in Ch
   and its bead isn't plucked. A later bead waits for it. Turning back plucks the bead that it passes,
   and after any turn back, however slight, each beat sounds again as it comes to the needle.
 - **The arrow keys** turn the ring in silence, by a 32nd of the cycle. Only a hand on the ring plucks it.
+- **Space** plays or pauses, unless it's pressing a button. If the control that has the focus is disabled or
+  removed, Space does nothing until you move the focus, and Tab goes on from about there. P still plays.
 - **If the sound stalls,** as it may while headphones connect, the ring keeps turning and the missed
   beats are left out, each with all its rings and the flute. At a steady depth, at most three are heard
   late, none follows another by less than half of their usual gap, and within a second the music is

@@ -2,6 +2,7 @@ import widgets/dialog
 import widgets/floating
 import widgets/toasts
 import widgets/tooltips
+import ./focus
 import ./hands
 import ./keyboard
 import ./player
@@ -40,7 +41,10 @@ claim never uses Playhead.new
 view Page() {
   <main
     class="page dark"
-    on.mount={hands.watch_for_lost_release()}
+    on.mount={
+      hands.watch_for_lost_release()
+      focus.watch()
+    }
     on.keydown={keyboard.press(event)}
     on.pointerdown={hands.press_anywhere(event)}
   >

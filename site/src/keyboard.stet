@@ -1,6 +1,7 @@
 // The keyboard's shortcuts.
 import widgets/shortcuts { Command, Listener }
 import ./favorites
+import ./focus
 import ./hunter
 import ./player
 import ./rules/depth { depth_of }
@@ -36,6 +37,7 @@ live ring_keys: List<Command<Shortcut>> =
 var listener = Listener()
 
 pub fn press(event: KeyEvent) {
+  if event.key == " " and focus.is_lost() { return event.prevent_default() }
   shortcut = shortcut_for(event) else return
 
   // A held key would switch these on and off.
@@ -48,11 +50,10 @@ fn shortcut_for(event: KeyEvent) -> Shortcut? {
   @listener.press(event, @commands + @second_keys + @ring_keys)
 }
 
-// Space presses the button that has the focus, and the arrows work a slider or a row of tabs. A
-// group has the focus in place of a button that has just been disabled.
+// Space presses the button that has the focus, and the arrows work a slider or a row of tabs.
 fn belongs_to_control(event: KeyEvent) -> Bool {
   match event.key {
-    " " => not Window.find("button:focus, [role=group]:focus", "").is_empty()
+    " " => not Window.find("button:focus", "").is_empty()
     "ArrowLeft" | "ArrowRight" => not Window.find("input:focus, [role=tab]:focus", "").is_empty()
     else => false
   }

@@ -1,6 +1,6 @@
 ul { display: grid; gap: 0.5rem; margin: 0; padding: 0; outline: none; list-style: none }
 
-li { display: flex; align-items: center; gap: 0.5rem; margin: 0; --tint: hsl(var(--hue) 78% 74%) }
+li { display: flex; align-items: center; gap: 0.5rem; margin: 0; outline: none; --tint: hsl(var(--hue) 78% 74%) }
 
 .go {
   flex: none;

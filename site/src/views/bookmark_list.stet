@@ -23,7 +23,7 @@ pub view BookmarkList() {
 view Row(mark: Bookmark) {
   depth = depth_text(mark.depth)
 
-  <li style.--hue={hue_of(nearest_ring(mark.depth))}>
+  <li id="bookmark-{mark.depth}" tabindex="-1" style.--hue={hue_of(nearest_ring(mark.depth))}>
     <button
       class="go"
       aria-label="Go to depth {depth}"
@@ -39,8 +39,16 @@ view Row(mark: Bookmark) {
       value={mark.name}
       on.input={favorites.rename(mark.depth, value)}
     />
-    <button class="ghost icon" aria-label="Remove depth {depth}" on.click={favorites.remove(mark)}>
+    <button class="ghost icon" aria-label="Remove depth {depth}" on.click={remove(mark)}>
       <Icon name={icons.x}/>
     </button>
   </li>
+}
+
+// The next row takes the focus, or else the one before, so that Tab goes on from there.
+fn remove(mark: Bookmark) {
+  favorites.remove(mark)
+  marks = favorites.bookmarks.all
+  neighbor = marks.first_where(it => it.depth > mark.depth) else marks.last() else return
+  Window.focus("bookmark-{neighbor.depth}")
 }

@@ -79,6 +79,6 @@ fn take_step(step: Step) {
     :restore => composer.restore()
   }
 
-  // A button loses the focus once it's disabled, and then another Space would start the music.
+  // A button loses the focus once it's disabled, so Tab goes on to the others from their group.
   if not is_possible(step) { Window.focus("history") }
 }

@@ -66,12 +66,7 @@ view Arrow(move: Move, ring: Ring, tick: Tick, on.press) {
     class="plain arrow"
     aria-label="{verb} the gong on beat {ring.beat_at(tick) + 1}"
     disabled={not composer.composition.allows(move, tick)}
-    on.click={
-      on.press()
-
-      // An arrow that's now disabled would lose the focus, so its gong takes it.
-      if not composer.composition.allows(move, tick) { Window.focus("note-{tick}") }
-    }
+    on.click={on.press()}
   >
     <Icon name={if move == :raise { icons.chevron_up } else { icons.chevron_down }}/>
   </button>
@@ -86,7 +81,6 @@ view Note(ring: Ring, tick: Tick, on.press) {
   state = if is_locked(tick) { ", locked" } else if is_changed { ", changed" } else { "" }
 
   <button
-    id="note-{tick}"
     class="plain note"
     class.locked={is_locked(tick)}
     class.changed={is_changed}
