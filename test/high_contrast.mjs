@@ -35,6 +35,9 @@ const turn = (page, beats) => page.run(async (beats) => {
 // How each of a note's marks is taken off it.
 const erasers = {
   changed: (note) => note.classList.remove("changed"),
+  needle: (note) => note.setAttribute("aria-current", "false"),
+  pitch: (note) => note.querySelector(".bead").firstChild.remove(),
+  dots: (note) => note.querySelector(".dots").remove(),
   lock: (note) => note.querySelector("svg").style.opacity = 0,
   number: (note) => {
     note.querySelector("small").style.visibility = "hidden";
@@ -92,4 +95,29 @@ test("in a high-contrast theme, a changed note is marked until Undo, and a lock 
       assert(!await canSee(page, 2, "changed"), `the mark outlasts Undo in the ${theme} theme`);
     });
   }
+});
+
+// These are a changed gong, a changed ornament, a plain one, a locked one and a low one.
+const notes = new Map([[1, ["changed"]], [2, ["changed"]], [3, []], [4, ["lock"]], [16, ["dots"]]]);
+
+test("in every theme, each of a note's marks can be seen, whichever others it has", async () => {
+  const unseen = [];
+  for (const theme of ["ordinary", "light", "dark"]) {
+    await withRow(theme, async (page) => {
+      await page.run(() => listener.click("Raise the gong on beat 1"));
+      let needle = 1;
+      for (const [beat, marks] of notes) {
+        // The needle stands on the note, and then on the next.
+        for (const [place, more] of [[beat, ["needle"]], [beat + 1, []]]) {
+          await turn(page, place - needle);
+          needle = place;
+          for (const mark of ["pitch", "number", ...marks, ...more]) {
+            if (!await canSee(page, beat, mark)) unseen.push(`${theme}: beat ${beat}'s ${mark}, needle at ${place}`);
+          }
+        }
+      }
+    });
+  }
+
+  assert.deepEqual(unseen, []);
 });
