@@ -67,6 +67,8 @@ picture and composing, and lists the keys.
   on, and all the others keep their sides. So a change carries with it every finer note since the
   previous beat of the outermost ring that plays it. The row marks the gongs and sides that differ from
   the original, and not the notes that were only carried.
+- **In a high-contrast theme,** light or dark, the row still shows which notes are changed, which are locked
+  and which is at the needle.
 - **A motif's** first seven notes are locked, caught or not. It moves whole with its last note, and the
   flute and the preview follow. A lookalike elsewhere has no flute, and can't be caught.
 - **Repeat** gives this row's figure to the next, which is the one that Later shows, and then shows it.

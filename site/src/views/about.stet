@@ -29,7 +29,7 @@ pub view About() {
       "note are left alone. Press it again to carry the figure on."
     </p>
     <p>
-      "A white circle marks what you've changed. A motif's first seven notes are locked, and it "
+      "An outline marks what you've changed. A motif's first seven notes are locked, and it "
       "moves whole with its last. Your piece is kept in this browser. You can undo every change "
       "since the page opened, or restore the original."
     </p>

@@ -66,3 +66,11 @@ small { display: flex; align-items: center; gap: 1px; color: var(--faint); font-
 .arrow:disabled { opacity: 0.25 }
 
 .refusal { height: 1.3em; margin: 0; font: italic 1rem / 1.3 var(--font-heading); text-align: center }
+
+/* A high-contrast theme drops shadows and our colors, except at the needle, where Stet's look lets
+   them through. So there a note takes the theme's highlight, and the changed mark is an outline. */
+@media (forced-colors: active) {
+  .note[aria-current="true"] { background: Highlight; color: HighlightText; box-shadow: none }
+  .note .bead, .note small { background: none; color: inherit }
+  .changed .bead { outline: 2px solid; box-shadow: none }
+}
