@@ -172,6 +172,11 @@ app.stet. Those about the page's own calls assume Stet's model of a page, which 
   afterward. Only the first two after a click or a key press wait for it to start. The script checks
   that against a stand-in for the browser's rules.
 - The picture, the dial, the hints, the lists and the row show what they should, and fit a phone.
+- A tap or a Space too many is harmless. test/second_tap.mjs taps twice in one spot on five screens, and
+  test/stray_space.mjs takes away each kind of control while it has the focus.
+- A press whose release is lost ends as if it had come, which test/lost_release.mjs checks.
+- Each of a note's marks can be seen, in the ordinary theme and in Chromium's imitation of both
+  high-contrast ones. test/high_contrast.mjs takes pictures with and without it.
 - From the Saron inward, the dial's text hides the arcs behind it, which test/title.mjs checks. On the
   smallest phones that starts at the Bonang, or it would hide the Saron's beads. That was only looked at.
 - In the original, no motif has a lookalike in its ring. All seven can be caught by the page's keys,
@@ -190,12 +195,12 @@ allows no sound until a finger has lifted, so a drag is silent if it's your firs
 | In site/src | |
 |-|-|
 | rules/ | The rings, the piece, composing, the playhead, the hunt and the bookmarks, with their claims |
-| sound/ | The tunings, the synthesis, the mix, the audio clock, and the speaker that hands them to Web Audio |
+| sound/ | The tunings, the synthesis, the mix, the audio clock and its steps, and the speaker that hands them to Web Audio |
 | picture/ | The camera, and the painting of the canvas |
 | views/ | The markup, with a style sheet beside each view |
 | player, composer, hunter, favorites, settings | The page's state |
 | clock | The page's own time |
-| hands, keyboard | Gestures and shortcuts |
+| hands, keyboard, focus | Gestures, shortcuts, and which control had the focus |
 
 It uses Stet's look, icons, gestures, tabs, dialog, toasts, tooltips, shortcuts and undo. It leaves
 extra/zoomable, which enlarges a fixed picture and lets it be panned, whereas a zoom here redraws the

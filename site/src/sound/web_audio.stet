@@ -25,8 +25,7 @@ var audio_clock = AudioClock()
 var smooth_clock = SmoothClock(0, 0)
 
 // A large buffer looks like a stall until the clock's first step. So the beats that have just been
-// left out get another chance if its steps turn out to be larger than was known, until one is
-// heard.
+// left out, and any more until one is heard, get another chance if a step is larger than was known.
 var left_out: List<Beat> = []
 var has_another_chance = false
 
@@ -97,6 +96,7 @@ task watch_for_steps {
   }
 }
 
+// Follows the audio clock's steps, and offers the left-out beats again if they have another chance.
 fn read_clock() {
   context = @hall?.context else return
   now_us = clock_ms() * 1000
