@@ -79,7 +79,7 @@ export async function openSite(folder, prelude) {
         const { result, exceptionDetails } =
           await page.send("Runtime.evaluate", { expression, awaitPromise: true, returnByValue: true });
 
-        if (exceptionDetails) throw new Error(result.description);
+        if (exceptionDetails) throw new Error(exceptionDetails.exception.description);
         return result.value;
       },
     };

@@ -136,6 +136,8 @@
     // The system takes the sound away, as for a phone call.
     suspendAudio(ms) { context.suspendedUntilMs = nowMs + ms; },
 
+    control,
+
     // Where a control is in the window.
     async middleOf(name) {
       const box = (await control(name)).getBoundingClientRect();
