@@ -37,6 +37,9 @@ It's written in Stet, whose pages are experimental. It has only been tried in Ch
 - **The arrow keys** turn the ring in silence, by a 32nd of the cycle. Only a hand on the ring plucks it.
 - **Space** plays or pauses, unless it's pressing a button. If the control that has the focus is disabled or
   removed, Space does nothing until you move the focus, and Tab goes on from about there. P still plays.
+  That holds too when a toast or a dialog closes, and hands the focus back to a button or a slider.
+- **In a bookmark's name,** all that you type goes into it, up to 40 characters, however the cursor got there.
+  So Space always types a space there, even straight after the one that pressed a toast's Undo.
 - **If the sound stalls,** as it may while headphones connect, the ring keeps turning and the missed
   beats are left out, each with all its rings and the flute. At a steady depth, at most three are heard
   late, none follows another by less than half of their usual gap, and within a second the music is
@@ -174,6 +177,8 @@ app.stet. Those about the page's own calls assume Stet's model of a page, which 
 - The picture, the dial, the hints, the lists and the row show what they should, and fit a phone.
 - A tap or a Space too many is harmless. test/second_tap.mjs taps twice in one spot on five screens, and
   test/stray_space.mjs takes away each kind of control while it has the focus.
+- A bookmark's name takes every key, and none of them works as a shortcut. test/typing.mjs brings the cursor
+  there by mouse, finger and keyboard, after each kind of control has gone, and types until it's full.
 - A press whose release is lost ends as if it had come, which test/lost_release.mjs checks.
 - Each of a note's marks can be seen, in the ordinary theme and in Chromium's imitation of both
   high-contrast ones. test/high_contrast.mjs takes pictures with and without it.

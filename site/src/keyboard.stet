@@ -37,6 +37,8 @@ live ring_keys: List<Command<Shortcut>> =
 var listener = Listener()
 
 pub fn press(event: KeyEvent) {
+  // A bookmark's name keeps every key, even if a toast handed it the focus.
+  if event.in_text_field { return }
   if event.key == " " and focus.is_lost() { return event.prevent_default() }
   shortcut = shortcut_for(event) else return
 
