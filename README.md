@@ -48,6 +48,8 @@ It's written in Stet, whose pages are experimental. It has only been tried in Ch
 - **With no stall, no beat is left out,** with any sound buffer up to 200 ms. At a steady depth, from two
   seconds after Play, each gap is within 10 ms of its usual length. A large buffer widens the figures for
   a stall: up to five beats may be heard late, and the music is back within a second and a quarter.
+- **That has two rare limits,** even with no stall. With a large buffer, the very first Play may lose a beat.
+  A sound card that takes about 60 ms to start may put one later gap 60 ms out.
 - **Hunt** for the seven motifs. Fireflies mark where one hides, and a flute sings it at its own
   depth. Press Catch, or tap the picture, while it plays or within about two seconds. If Catch misses,
   it gives a hint.
@@ -170,7 +172,7 @@ app.stet. Those about the page's own calls assume Stet's model of a page, which 
   all eight instruments start within a millisecond and on the right note, that a ring fades in, and that
   the great gong doesn't clip.
 - A large buffer keeps time. test/buffers.mjs draws buffers of up to 200 ms at six depths, with and without
-  stalls, and on a page that's busy for up to 50 ms at a time.
+  stalls, and on a page that's busy for up to 50 ms at a time. No draw meets the two rare limits above.
 - While the browser has its audio suspended, beats are dropped, so that they don't all sound at once
   afterward. Only the first two after a click or a key press wait for it to start. The script checks
   that against a stand-in for the browser's rules.
