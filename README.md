@@ -94,6 +94,13 @@ picture and composing, and lists the keys.
 - **By keyboard,** Tab goes from note to note, and Enter or Space presses one. The page's own keys work
   as they do elsewhere, so the arrow keys still turn the ring.
 
+## Limits
+
+- A tab that was frozen, or brought back by Back, takes all the changes that it missed as one Undo step.
+  Redo brings them back.
+- On a phone, a long bookmark name with no space or hyphen can push its removal's Undo off the screen. At
+  320 pixels wide, 37 characters did.
+
 ## The rules that it keeps
 
 ### Proved
