@@ -1,16 +1,10 @@
 #!/usr/bin/env node
 // Listens to the built page on a sound card with a large buffer, whose clock moves in large steps.
 import assert from "node:assert/strict";
-import { readFileSync } from "node:fs";
-import { after, test } from "node:test";
-import { openSite } from "./support/chromium.mjs";
-import {
-  assertNear, beatsOf, drawsFrom, noteOf, playThroughStalls, strokesOf,
-} from "./support/strokes.mjs";
-
-const prelude = readFileSync(new URL("support/listener.js", import.meta.url), "utf8");
-const site = await openSite(process.env.SITE, prelude);
-after(() => site.close());
+import { test } from "node:test";
+import { drawsFrom } from "./support/draws.mjs";
+import { site } from "./support/site.mjs";
+import { assertNear, beatsOf, noteOf, playThroughStalls, strokesOf } from "./support/strokes.mjs";
 
 // The strokes of a fresh page that plays for a while. `device` has settings for the listener.
 function play(depth, ms, device = {}) {

@@ -1,13 +1,8 @@
 #!/usr/bin/env node
 // Renders the most extreme pieces that can be composed, at full volume.
 import assert from "node:assert/strict";
-import { readFileSync } from "node:fs";
-import { after, test } from "node:test";
-import { openSite } from "./support/chromium.mjs";
-
-const prelude = readFileSync(new URL("support/listener.js", import.meta.url), "utf8");
-const site = await openSite(process.env.SITE, prelude);
-after(() => site.close());
+import { test } from "node:test";
+import { site } from "./support/site.mjs";
 
 // Each motif is given by the tick that it leads away from, and the ticks between its notes.
 const motifs = [[128, 16], [320, 8], [64, 8], [416, 4], [32, 4], [256, 2], [496, 1]];

@@ -1,19 +1,15 @@
 #!/usr/bin/env node
 // Takes pictures of the row in high-contrast themes, which drop a page's own colors and shadows.
 import assert from "node:assert/strict";
-import { readFileSync } from "node:fs";
-import { after, test } from "node:test";
-import { openSite } from "./support/chromium.mjs";
-
-const prelude = readFileSync(new URL("support/listener.js", import.meta.url), "utf8");
-const site = await openSite(process.env.SITE, prelude);
-after(() => site.close());
+import { test } from "node:test";
+import { screen } from "./support/input.mjs";
+import { site } from "./support/site.mjs";
 
 // Calls `steps` with a page that has Compose open, and beat 2 changed.
 function withRow(theme, steps) {
   const features = [{ name: "forced-colors", value: "active" }, { name: "prefers-color-scheme", value: theme }];
   return site.withPage({
-    "Emulation.setDeviceMetricsOverride": { width: 1_280, height: 800, deviceScaleFactor: 2, mobile: false },
+    ...screen(1_280, 800, { deviceScaleFactor: 2 }),
     "Emulation.setEmulatedMedia": { features: theme === "ordinary" ? [] : features },
   }, async (page) => {
     await page.run(async () => {

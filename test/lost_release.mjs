@@ -1,18 +1,11 @@
 #!/usr/bin/env node
 // Leaves out the mouse's release, as a context menu may. A page test's mouse always reports it.
 import assert from "node:assert/strict";
-import { readFileSync } from "node:fs";
-import { after, test } from "node:test";
-import { openSite } from "./support/chromium.mjs";
-import { assertNear, drawsFrom, noteOf, strokesOf } from "./support/strokes.mjs";
-
-const prelude = readFileSync(new URL("support/listener.js", import.meta.url), "utf8");
-const site = await openSite(process.env.SITE, prelude);
-after(() => site.close());
-
-const desktop = {
-  "Emulation.setDeviceMetricsOverride": { width: 1_280, height: 720, deviceScaleFactor: 1, mobile: false },
-};
+import { test } from "node:test";
+import { drawsFrom } from "./support/draws.mjs";
+import { desktop, wait } from "./support/input.mjs";
+import { site } from "./support/site.mjs";
+import { assertNear, noteOf, strokesOf } from "./support/strokes.mjs";
 
 // Calls `steps` with a mouse, whose places are offsets from the middle of the picture. Returns what
 // was heard, and the page's button and hand at the end.
@@ -41,7 +34,7 @@ function withMouse(isPlaying, steps) {
       hover: (across, down) => send("mouseMoved", across, down, "none", 0),
       dragRight: (across, down) => send("mouseMoved", across, down, "right", 2),
       finger: (type, across) => page.run((type, across) => listener.point(type, "touch", across, -150), type, across),
-      wait: (ms) => page.run((ms) => listener.wait(ms), ms),
+      wait: (ms) => wait(page, ms),
       read,
     });
 

@@ -1,26 +1,15 @@
 #!/usr/bin/env node
 // Taps twice in one spot, on a page that's scrolled. A page test's finger follows its control.
 import assert from "node:assert/strict";
-import { readFileSync } from "node:fs";
-import { after, test } from "node:test";
-import { openSite } from "./support/chromium.mjs";
-import { drawsFrom } from "./support/strokes.mjs";
+import { test } from "node:test";
+import { drawsFrom } from "./support/draws.mjs";
+import { tap, touchScreen, wait } from "./support/input.mjs";
+import { site } from "./support/site.mjs";
 
-const prelude = readFileSync(new URL("support/listener.js", import.meta.url), "utf8");
-const site = await openSite(process.env.SITE, prelude);
-after(() => site.close());
-
-const touchScreen = (width, height) => ({
-  "Emulation.setDeviceMetricsOverride": { width, height, deviceScaleFactor: 1, mobile: true },
-  "Emulation.setTouchEmulationEnabled": { enabled: true },
-});
-
-// It's timed by the page's stopped clock, so that two taps are as quick on a slow machine.
-async function tap(page, spot) {
-  const timestamp = await page.run(() => (performance.timeOrigin + performance.now()) / 1_000);
-  await page.send("Input.dispatchTouchEvent", { type: "touchStart", touchPoints: [spot], timestamp });
-  await page.send("Input.dispatchTouchEvent", { type: "touchEnd", touchPoints: [], timestamp });
-  await page.run(() => listener.wait(200));
+// The next tap comes 200 ms later, as the second of a quick pair would.
+async function tapAndWait(page, spot) {
+  await tap(page, spot);
+  await wait(page, 200);
 }
 
 const textOf = (page, selector) => page.run(
@@ -41,8 +30,8 @@ test("on a phone, two taps in one spot go on by two rows, however near the page'
             return listener.middleOf(name);
           }, name, short);
 
-          await tap(page, spot);
-          await tap(page, spot);
+          await tapAndWait(page, spot);
+          await tapAndWait(page, spot);
           assert.deepEqual(
             [name, width, short, await textOf(page, ".beat, .play, #row-title")],
             [name, width, short, `Beat 1 of 512 | Play | Gambang, beats ${beats}`],
@@ -116,8 +105,8 @@ test("a second tap on any quiet control, whatever takes its place, leaves the pa
         const { name, spot } = await page.run(aim, below(1_000), below(1_000), below(10_000));
         if (!spot) continue;
         tapped.add(name);
-        await tap(page, spot);
-        await tap(page, { x: spot.x + below(9) - 4, y: spot.y + below(9) - 4 });
+        await tapAndWait(page, spot);
+        await tapAndWait(page, { x: spot.x + below(9) - 4, y: spot.y + below(9) - 4 });
         const state = await page.run(async () => {
           await listener.wait(600);
           const hand = document.querySelector(".hand").getAttribute("transform");
@@ -142,8 +131,8 @@ test("a tap where the dialog's button was does start the music, a second later",
     });
 
     for (const [waitMs, button] of [[0, "Play"], [0, "Play"], [600, "Pause"]]) {
-      await page.run((ms) => listener.wait(ms), waitMs);
-      await tap(page, spot);
+      await wait(page, waitMs);
+      await tapAndWait(page, spot);
       assert.equal(await textOf(page, ".play"), button);
     }
   });

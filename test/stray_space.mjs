@@ -1,24 +1,13 @@
 #!/usr/bin/env node
 // Takes away whichever control has the focus, in every way that the page can, and presses Space.
 import assert from "node:assert/strict";
-import { readFileSync } from "node:fs";
-import { after, test } from "node:test";
-import { openSite } from "./support/chromium.mjs";
+import { test } from "node:test";
+import { desktop, press, wait } from "./support/input.mjs";
+import { site } from "./support/site.mjs";
 
-const prelude = readFileSync(new URL("support/listener.js", import.meta.url), "utf8");
-const site = await openSite(process.env.SITE, prelude);
-after(() => site.close());
-
-// This is wide enough to have the zoom buttons.
-const desktop = {
-  "Emulation.setDeviceMetricsOverride": { width: 1_280, height: 720, deviceScaleFactor: 1, mobile: false },
-};
-
-async function press(page, key) {
-  const text = key === "Enter" ? "\r" : key, windowsVirtualKeyCode = text.toUpperCase().charCodeAt(0);
-  await page.send("Input.dispatchKeyEvent", { type: "keyDown", key, text, windowsVirtualKeyCode });
-  await page.send("Input.dispatchKeyEvent", { type: "keyUp", key, windowsVirtualKeyCode });
-  await page.run(() => listener.wait(50));
+async function pressAndWait(page, key) {
+  await press(page, [key]);
+  await wait(page, 50);
 }
 
 // Each scene has the keys and buttons that lead to it, its controls, and the ways in which they may
@@ -39,7 +28,7 @@ const scenes = [
 ];
 
 async function upset(page, way) {
-  if (way !== "elsewhere") return press(page, way);
+  if (way !== "elsewhere") return pressAndWait(page, way);
   await page.run(async () => {
     await listener.store("piece", { gongs: [0, 3, 5, 2], flipped: [] });
     await listener.store("hunt", { found: [] });
@@ -65,20 +54,20 @@ function tryControl(steps, selector, number, way) {
   return site.withPage(desktop, async (page) => {
     await page.run(() => listener.store("hunt", { found: ["frog"] }));
     for (const step of steps) {
-      await (step.length === 1 ? press(page, step) : page.run((it) => listener.click(it), step));
-      await page.run(() => listener.wait(1_500));
+      await (step.length === 1 ? pressAndWait(page, step) : page.run((it) => listener.click(it), step));
+      await wait(page, 1_500);
     }
 
     const { name, count } = await page.run(focusOn, selector, number);
     const where = `after "${way}" on ${name}`;
     await upset(page, way);
-    await page.run(() => listener.wait(4_000));
+    await wait(page, 4_000);
     assert(await page.run(() => !chosen.isConnected || chosen.disabled), `it's still there ${where}`);
     const before = await look(page);
-    await press(page, " ");
+    await pressAndWait(page, " ");
     assert(await look(page) === before, `Space did something ${where}`);
     assert(!await page.run(() => mayScroll), `Space may scroll the page ${where}`);
-    await press(page, "p");
+    await pressAndWait(page, "p");
     assert.equal(await page.run(() => document.querySelector(".play").textContent), "Pause", where);
     return count;
   });

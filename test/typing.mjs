@@ -1,30 +1,13 @@
 #!/usr/bin/env node
 // Brings the cursor to a bookmark's name in every way that the page allows, and types there.
 import assert from "node:assert/strict";
-import { readFileSync } from "node:fs";
-import { after, test } from "node:test";
-import { openSite } from "./support/chromium.mjs";
-import { drawsFrom } from "./support/strokes.mjs";
-
-const prelude = readFileSync(new URL("support/listener.js", import.meta.url), "utf8");
-const site = await openSite(process.env.SITE, prelude);
-after(() => site.close());
+import { test } from "node:test";
+import { drawsFrom } from "./support/draws.mjs";
+import { click, press, tap, touchScreen, wait } from "./support/input.mjs";
+import { site } from "./support/site.mjs";
 
 // This is wide enough to have the zoom buttons, and so tall that a notice covers no control.
-const touchScreen = {
-  "Emulation.setDeviceMetricsOverride": { width: 1_280, height: 1_200, deviceScaleFactor: 1, mobile: false },
-  "Emulation.setTouchEmulationEnabled": { enabled: true },
-};
-
-const keyCodes = { Tab: 9, Enter: 13, Escape: 27, " ": 32, ArrowLeft: 37, ArrowRight: 39, F8: 119 };
-
-async function press(page, keys) {
-  for (const key of keys) {
-    const text = key === "Enter" ? "\r" : key.length === 1 ? key : "", windowsVirtualKeyCode = keyCodes[key];
-    await page.send("Input.dispatchKeyEvent", { type: "keyDown", key, text, windowsVirtualKeyCode });
-    await page.send("Input.dispatchKeyEvent", { type: "keyUp", key, windowsVirtualKeyCode });
-  }
-}
+const tallScreen = touchScreen(1_280, 1_200, { mobile: false });
 
 // This runs in the page. The wait keeps a press from being taken for the second of a pair.
 async function aim(name) {
@@ -32,23 +15,11 @@ async function aim(name) {
   for (const motion of document.getAnimations()) motion.cancel();
   const control = await listener.control(name), spot = await listener.middleOf(name);
   if (!control.contains(document.elementFromPoint(spot.x, spot.y))) throw new Error(`${name} is covered.`);
-  return { spot, timestamp: (performance.timeOrigin + performance.now()) / 1_000 };
+  return spot;
 }
 
-async function click(page, name) {
-  const { spot, timestamp } = await page.run(aim, name);
-  for (const type of ["mousePressed", "mouseReleased"]) {
-    await page.send("Input.dispatchMouseEvent", { type, ...spot, timestamp, button: "left", clickCount: 1 });
-  }
-}
-
-async function tap(page, name) {
-  const { spot, timestamp } = await page.run(aim, name);
-  await page.send("Input.dispatchTouchEvent", { type: "touchStart", touchPoints: [spot], timestamp });
-  await page.send("Input.dispatchTouchEvent", { type: "touchEnd", touchPoints: [], timestamp });
-}
-
-const wait = (page, ms) => page.run((ms) => listener.wait(ms), ms);
+const clickOn = async (page, name) => click(page, await page.run(aim, name));
+const tapOn = async (page, name) => tap(page, await page.run(aim, name));
 
 // These become the only bookmarks, by a change in another tab.
 const keepOnly = (page, depths) => page.run(
@@ -62,7 +33,7 @@ const field = "Name for depth 5.0";
 const ways = [
   [],
   [[wait, 11_000]],
-  ...[click, tap].flatMap((hand) => [
+  ...[clickOn, tapOn].flatMap((hand) => [
     [[hand, "Undo"]],
     [[hand, "Dismiss"]],
     [[hand, "Remove depth 7.0"], [hand, field]],
@@ -73,18 +44,18 @@ const ways = [
   ...["Enter", " ", "Escape", "Tab"].map((key) => [[press, ["F8", key]]]),
   [[press, ["F8", "7", "b"]]],
   [[press, ["F8", "Enter"]], [keepOnly, [4_000]]],
-  [[click, "Name for depth 7.0"], [keepOnly, [4_000]], [click, field]],
-  [[keepOnly, [0, 4_000]], [click, "Remove depth 1.0"], [press, ["Tab", "Tab", "ArrowRight"]]],
+  [[clickOn, "Name for depth 7.0"], [keepOnly, [4_000]], [clickOn, field]],
+  [[keepOnly, [0, 4_000]], [clickOn, "Remove depth 1.0"], [press, ["Tab", "Tab", "ArrowRight"]]],
 ];
 
 const describe = (way) => JSON.stringify(way.map(([step, what]) => [step.name, what]));
 
 // Calls `check` on a fresh page, once she has removed a bookmark and come to the name by this way.
 function arrive(way, removed, check) {
-  return site.withPage(touchScreen, async (page) => {
+  return site.withPage(tallScreen, async (page) => {
     await page.run(() => listener.store("hunt", { found: ["frog"] }));
     await keepOnly(page, [0, 4_000, 6_000, 7_000]);
-    for (const name of ["Bookmarks 4", `Remove depth ${removed}`, field]) await click(page, name);
+    for (const name of ["Bookmarks 4", `Remove depth ${removed}`, field]) await clickOn(page, name);
     for (const [step, what] of way) await step(page, what);
     assert.equal(await page.run(() => document.activeElement.ariaLabel), field, describe(way));
     await check(page);

@@ -2,16 +2,10 @@
 // Listens to the built page beyond the speaker's port, which is where the page tests stop.
 // The notes and pitches here are written out by hand, and not taken from the program.
 import assert from "node:assert/strict";
-import { readFileSync } from "node:fs";
-import { after, test } from "node:test";
-import { openSite } from "./support/chromium.mjs";
-import {
-  assertNear, beatsOf, drawsFrom, noteOf, playThroughStalls, slendroCents, strokesOf,
-} from "./support/strokes.mjs";
-
-const prelude = readFileSync(new URL("support/listener.js", import.meta.url), "utf8");
-const site = await openSite(process.env.SITE, prelude);
-after(() => site.close());
+import { test } from "node:test";
+import { drawsFrom } from "./support/draws.mjs";
+import { site } from "./support/site.mjs";
+import { assertNear, beatsOf, noteOf, playThroughStalls, slendroCents, strokesOf } from "./support/strokes.mjs";
 
 const rate = 48_000;
 const ringHertz = [66, 132, 264, 528, 264, 528, 1056, 528];
@@ -311,8 +305,7 @@ test("however the ring is dragged forward, the tune is the same as if it had jus
   for (const name of ["Kempul, 8 beats", "Slenthem, 16 beats", "Bonang, 64 beats", "Gambang, 512 beats"]) {
     const [plain, dragged] = await Promise.all([false, true].map((isDragged) => site.inPage(
       async (name, isDragged) => {
-        let seed = 1;
-        const below = (limit) => (seed = seed * 48_271 % 2_147_483_647) % limit;
+        const below = drawsFrom(1);
         await listener.click(name);
         await listener.wait(3_000);
         await listener.click("Play");

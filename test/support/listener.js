@@ -2,8 +2,8 @@
 // gets the same answers, and has Web Audio render to memory in place of the loudspeakers.
 {
   const rate = 48_000;
-  const timers = new Map();
-  let nowMs = 0, busyUntilMs = 0, seed = 1, lastTimer = 0, context;
+  const timers = new Map(), below = drawsFrom(1);
+  let nowMs = 0, busyUntilMs = 0, lastTimer = 0, context;
 
   // As in a browser, sound may only start in a press, and a finger's press counts when it lifts.
   let pressedMs = -Infinity;
@@ -121,7 +121,7 @@
         nowMs += 1;
         context?.step();
         if (nowMs < busyUntilMs) continue;
-        busyUntilMs = nowMs + (seed = seed * 48_271 % 2_147_483_647) % (listener.busyMs + 1);
+        busyUntilMs = nowMs + below(listener.busyMs + 1);
         for (const [id, timer] of [...timers]) {
           if (timer.dueMs > nowMs || !timers.delete(id)) continue;
           timer.run();

@@ -21,9 +21,6 @@ export function beatsOf(strokes) {
     .sort((a, b) => a.at - b.at);
 }
 
-// Returns a function that draws a whole number below its limit. The same seed draws the same ones.
-export const drawsFrom = (seed) => (limit) => (seed = seed * 48_271 % 2_147_483_647) % limit;
-
 export function assertNear(actual, expected, within, what) {
   assert(Math.abs(actual - expected) <= within, `${what} is ${actual}, and should be ${expected}`);
 }
