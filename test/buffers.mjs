@@ -4,7 +4,8 @@ import assert from "node:assert/strict";
 import { test } from "node:test";
 import { drawsFrom } from "./support/draws.mjs";
 import { site } from "./support/site.mjs";
-import { assertNear, beatsOf, noteOf, playThroughStalls, strokesOf } from "./support/strokes.mjs";
+import { assertBackInASecond, assertHoleNotHeap, limits, playThroughStalls } from "./support/stalls.mjs";
+import { assertNear, beatsOf, noteOf, strokesOf } from "./support/strokes.mjs";
 
 // The strokes of a fresh page that plays for a while. `device` has settings for the listener.
 function play(depth, ms, device = {}) {
@@ -50,18 +51,10 @@ test("a sound card with a large buffer that takes a moment to start loses no bea
 });
 
 test("with a large buffer, a stall leaves out the missed beats, and the music comes back", async () => {
-  const { beats, tune, stalls: [{ toMs }] } =
-    await playThroughStalls(site, 7_000, [[3_000, 3_000]], { bufferMs: 171 });
-
-  for (let i = 1; i < beats.length; i++) {
-    const gap = beats[i].heardMs - beats[i - 1].heardMs;
-    assert(gap >= 70, `two beats are ${gap} ms apart`);
-  }
-
-  assert(tune.length - beats.length >= 20, `only ${tune.length - beats.length} beats were left out`);
-  const back = beats.filter((it) => it.dueMs >= toMs + 1_000);
-  assert.equal(back.length, tune.filter((it) => it.heardMs >= toMs + 1_000).length);
-  for (const beat of back) assertNear(beat.heardMs, beat.dueMs, 60, "a beat after the stall");
+  const run = await playThroughStalls(7_000, [[3_000, 3_000]], { bufferMs: 171 });
+  assertBackInASecond(run, { withinMs: 60 });
+  const leftOut = run.tune.length - run.beats.length;
+  assert(leftOut >= 20, `only ${leftOut} beats were left out`);
 });
 
 // Each row is a depth and its usual gap. Just past a ring, the next one's beats are at their quickest.
@@ -105,28 +98,6 @@ test("with any buffer up to 200 ms, a stall of any length leaves a hole and not 
       1 + below([3_000, 100, 300, 1_500][i % 4]),
     ]);
 
-    const { beats, tune, stalls } = await playThroughStalls(site, depth, steps, device);
-    const where = `at depth ${depth}, on ${JSON.stringify(device)}`;
-    for (let i = 1; i < beats.length; i++) {
-      const gap = Math.round(1000 * (beats[i].at - beats[i - 1].at));
-      assert(gap >= Math.floor(usualMs / 2), `two beats are ${gap} ms apart ${where}`);
-    }
-
-    for (const [i, { fromMs, toMs }] of stalls.entries()) {
-      const when = `${where}, after a stall from ${fromMs} to ${toMs}`;
-      const nextMs = stalls[i + 1]?.fromMs ?? Infinity;
-
-      // On either page, the two clocks may be 60 ms apart.
-      const isLate = (beat) => beat.heardMs - beat.dueMs > 120;
-      const late = beats.filter((it) => fromMs < it.heardMs && it.heardMs <= nextMs && isLate(it));
-      assert(late.length <= 5, `${late.length} beats are late ${when}`);
-      for (const [number, { heardMs: dueMs }] of tune.entries()) {
-        if (dueMs < toMs + 1_250 || dueMs + 400 > nextMs) continue;
-        const at = beats.findIndex((it) => it.number === number);
-        assert(at >= 0, `the beat at ${dueMs} is left out ${when}`);
-        const hadToWait = depth === 0 && beats[at].heardMs - beats[at - 1].heardMs <= usualMs / 2 + 1;
-        assert(!isLate(beats[at]) || hadToWait, `the beat at ${dueMs} is late ${when}`);
-      }
-    }
+    assertHoleNotHeap(await playThroughStalls(depth, steps, device), usualMs, limits.large);
   }
 });

@@ -5,7 +5,8 @@ import assert from "node:assert/strict";
 import { test } from "node:test";
 import { drawsFrom } from "./support/draws.mjs";
 import { site } from "./support/site.mjs";
-import { assertNear, beatsOf, noteOf, playThroughStalls, slendroCents, strokesOf } from "./support/strokes.mjs";
+import { assertBackInASecond, assertHoleNotHeap, limits, playThroughStalls } from "./support/stalls.mjs";
+import { assertNear, beatsOf, noteOf, slendroCents, strokesOf } from "./support/strokes.mjs";
 
 const rate = 48_000;
 const ringHertz = [66, 132, 264, 528, 264, 528, 1056, 528];
@@ -161,7 +162,7 @@ test("through a pinch on a trackpad, the slenthem's tune goes on in time", async
 test("when the audio clock stalls, no beat overtakes another, and they come back to time", async () => {
   // A stall is noticed as a beat is cued, so this puts them all through the beat and its notice.
   const steps = Array.from({ length: 40 }, (_, i) => [i === 0 ? 1_007 : 607, 400]);
-  const { beats, tune, stalls } = await playThroughStalls(site, 7_000, steps);
+  const { beats, tune, stalls } = await playThroughStalls(7_000, steps);
   for (let i = 1; i < beats.length; i++) {
     assert(beats[i].heardMs > beats[i - 1].heardMs, `beat ${beats[i].number} overtakes another`);
   }
@@ -192,18 +193,11 @@ test("a sound card that takes a moment to start loses no beat of a whole cycle",
 
 test("after a stall in the deepest ring, the missed beats are left out", async () => {
   for (const stallMs of [400, 3_000, 20_000]) {
-    const { beats, tune, stalls } = await playThroughStalls(site, 7_000, [[2_000, stallMs]]);
-    for (let i = 1; i < beats.length; i++) {
-      const gap = beats[i].heardMs - beats[i - 1].heardMs;
-      assert(gap >= 70, `two beats are ${gap} ms apart, after a stall of ${stallMs}`);
-    }
-
-    assert(beats.filter((it) => it.heardMs - it.dueMs > 500).length <= 3);
-    const backMs = stalls[0].toMs + 1_000, back = beats.filter((it) => it.dueMs >= backMs);
-    assert.equal(back.length, tune.filter((it) => it.heardMs >= backMs).length);
-    for (const [i, beat] of back.entries()) {
-      assertNear(beat.heardMs, beat.dueMs, 10, "a beat after the stall");
-      if (i > 0) assertNear(beat.heardMs - back[i - 1].heardMs, 141, 1, "a gap after the stall");
+    const run = await playThroughStalls(7_000, [[2_000, stallMs]]);
+    const back = assertBackInASecond(run, { withinMs: 10 });
+    assert(run.beats.filter((it) => it.heardMs - it.dueMs > 500).length <= 3);
+    for (let i = 1; i < back.length; i++) {
+      assertNear(back[i].heardMs - back[i - 1].heardMs, 141, 1, "a gap after the stall");
     }
   }
 });
@@ -222,30 +216,7 @@ test("at any depth, a stall of any length leaves a hole and not a heap", async (
       1 + below([3_000, 100, 300, 1_500][i % 4]),
     ]);
 
-    const { beats, tune, stalls } = await playThroughStalls(site, depth, steps);
-    for (let i = 1; i < beats.length; i++) {
-      const gap = beats[i].heardMs - beats[i - 1].heardMs;
-      assert(gap >= Math.floor(usualMs / 2), `two beats are ${gap} ms apart, at depth ${depth}`);
-    }
-
-    for (const [i, { fromMs, toMs }] of stalls.entries()) {
-      const where = `at depth ${depth}, after a stall from ${fromMs} to ${toMs}`;
-      const nextMs = stalls[i + 1]?.fromMs ?? Infinity;
-
-      // The two clocks may be 60 ms apart, and the audio clock moves 6 ms at a time.
-      const isLate = (beat) => beat.heardMs - beat.dueMs > 66;
-      const late = beats.filter((it) => fromMs < it.heardMs && it.heardMs <= nextMs && isLate(it));
-      assert(late.length <= 3, `${late.length} beats are late ${where}`);
-      for (const [number, { heardMs: dueMs }] of tune.entries()) {
-        if (dueMs < toMs + 1_000 || dueMs + 400 > nextMs) continue;
-        const at = beats.findIndex((it) => it.number === number);
-        assert(at >= 0, `the beat at ${dueMs} is left out ${where}`);
-
-        // All the way out, half a gap after a late gong is itself more than a second.
-        const hadToWait = depth === 0 && beats[at].heardMs - beats[at - 1]?.heardMs <= usualMs / 2 + 1;
-        assert(!isLate(beats[at]) || hadToWait, `the beat at ${dueMs} is late ${where}`);
-      }
-    }
+    assertHoleNotHeap(await playThroughStalls(depth, steps), usualMs, limits.ordinary);
   }
 });
 
@@ -255,7 +226,7 @@ test("all the way out, the gongs are back within a second, or half a gap after a
     [[1_000, 2_450], [20, 4_500]],  // The second gong is cued in the stall, and left out.
     [[2_200, 1_250], [20, 3_500, 4_625]],  // It was cued before, and the third has to wait for it.
   ]) {
-    const { beats } = await playThroughStalls(site, 0, [step]);
+    const { beats } = await playThroughStalls(0, [step]);
     for (const [i, ms] of [...heard, 6_750].entries()) {
       assertNear(beats[i].heardMs - 3_000, ms, 10, `gong ${i}`);
     }
