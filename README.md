@@ -173,9 +173,9 @@ app.stet. Those about the page's own calls assume Stet's model of a page, which 
 - The page keeps those rules. Page tests press its controls, and listen to what it sounds. They try every
   way of zooming, paused and playing, pinches whose first finger slips across a beat, pinches with a
   finger off the picture, and presses that wander to either side of 16 pixels.
-- Web Audio plays what it's given. test/web_audio.mjs runs the built page in Chromium, on a stopped
-  clock. It checks the moment and the pitch of each stroke in a whole cycle, a pinch on a trackpad,
-  forward drags, and stalls of the audio clock at seven depths. It also renders the sound, to check that
+- Web Audio plays what it's given. test/tone.mjs, stalls.mjs and gestures.mjs run the built page in Chromium,
+  on a stopped clock. They check the moment and the pitch of each stroke in a whole cycle, a pinch on a trackpad,
+  forward drags, and stalls of the audio clock at seven depths. They also render the sound, to check that
   all eight instruments start within a millisecond and on the right note, that a ring fades in, and that
   the great gong doesn't clip.
 - A large buffer keeps time. test/buffers.mjs draws buffers of up to 200 ms at six depths, with and without
