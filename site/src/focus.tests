@@ -1,5 +1,5 @@
-import test_tabs { BrowserTab, css, open_blank_tab, wait }
-import ./helpers { Ear, Hand, degrees, open_page }
+import test_tabs { BrowserTab, css, wait }
+import ./helpers { Ear, Hand, degrees, open_on_touch_screen, open_page }
 import ./sound/speaker { Speaker }
 
 with test_tabs, Speaker = Ear {}
@@ -11,24 +11,11 @@ fn type_keys(tab: BrowserTab, text: Str) {
   }
 }
 
-fn click_with(tab: BrowserTab, hand: Hand, name: Str) {
-  if hand == :finger { tab.tap(name) } else { tab.click(name) }
-}
-
 // Leaves the cursor after "Rain" in the name for depth 8.0, with a notice that 3.0 was removed.
 fn start_naming(hand: Hand) -> BrowserTab {
-  tab = open_blank_tab()
-  if hand == :finger {
-    tab.add_touch_screen()
-    tab.resize(820, 1180)
-  }
-
-  tab.visit("/")
-  tab.set_frame_rate(2)
+  tab = if hand == :finger { open_on_touch_screen(820, 1180) } else { open_page() }
   type_keys(tab, "b8b")
-  for name in ["Bookmarks 2", "Remove depth 3.0", "Name for depth 8.0"] {
-    click_with(tab, hand, name)
-  }
+  for name in ["Bookmarks 2", "Remove depth 3.0", "Name for depth 8.0"] { hand.click(tab, name) }
 
   type_keys(tab, "Rain")
   tab
@@ -50,7 +37,7 @@ test "a name keeps its spaces after a notice's Undo, by mouse, finger or keyboar
   if is_by_keys {
     for key in ["f8", "enter"] { tab.press(key) }
   } else {
-    click_with(tab, hand, "Undo")
+    hand.click(tab, "Undo")
   }
 
   type_keys(tab, " on the roof")

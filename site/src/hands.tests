@@ -1,5 +1,5 @@
 import test_tabs { css, wait }
-import ./helpers { Ear, degrees, heard_from, open_page, point, settle, slide, text_of, touch }
+import ./helpers { Ear, Hand, degrees, heard_from, open_page, settle, text_of }
 import ./sound/speaker { Speaker }
 
 with test_tabs, Speaker = Ear {}
@@ -20,10 +20,9 @@ test "the wheel zooms in and out, and leaves the place alone" {
 test "a drag turns the cycle and sounds the bead that it pulls past the needle" {
   tab = open_page()
   wait(1s)
-  point(tab, 200.0, 20.0)
-  tab.pointer_down()
-  point(tab, 0.0, -200.0)
-  tab.pointer_up()
+  Hand.mouse.press(tab, 200.0, 20.0)
+  Hand.mouse.move(tab, 0.0, -200.0)
+  Hand.mouse.lift(tab)
   expect degrees(tab) == 95.7 and text_of(tab, ".depth") == "Depth 3.0"
   expect heard_from(Speaker.heard, :gong).map(it => it.tone.ratio.round_to(2)) == [1.51]
   expect tab.is_visible("Play")
@@ -33,8 +32,8 @@ test "a click starts the music, a drag holds it, and it goes on if the drag is i
   tab = open_page()
   tab.click(css("canvas"))
   expect tab.is_visible("Pause")
-  touch(tab, 1, 200.0, 0.0)
-  slide(tab, 1, 200.0, -60.0)
+  Hand.finger.press(tab, 200.0, 0.0)
+  Hand.finger.move(tab, 200.0, -60.0)
   held_at = degrees(tab)
   wait(2s)
   expect degrees(tab) == held_at
@@ -45,14 +44,14 @@ test "a click starts the music, a drag holds it, and it goes on if the drag is i
 
 test "a pinch keeps the place, though one finger slips before it and one after" {
   tab = open_page()
-  touch(tab, 1, -10.0, -150.0)
-  slide(tab, 1, -50.0, -150.0)
+  Hand.finger.press(tab, -10.0, -150.0)
+  Hand.finger.move(tab, -50.0, -150.0)
   expect degrees(tab) > 10.0
-  touch(tab, 2, 50.0, -150.0)
-  slide(tab, 2, 120.0, -150.0)
-  tab.finger_up(finger: 2)
-  slide(tab, 1, -150.0, -150.0)
-  tab.finger_up(finger: 1)
+  Hand.second_finger.press(tab, 50.0, -150.0)
+  Hand.second_finger.move(tab, 120.0, -150.0)
+  Hand.second_finger.lift(tab)
+  Hand.finger.move(tab, -150.0, -150.0)
+  Hand.finger.lift(tab)
   settle()
   expect text_of(tab, ".depth") == "Depth 4.0" and degrees(tab) == 0.0
   expect tab.is_visible("Play")
@@ -60,11 +59,11 @@ test "a pinch keeps the place, though one finger slips before it and one after" 
 
 test "a pinch keeps the place, though one finger lands just off the picture" {
   tab = open_page()
-  touch(tab, 1, 100.0, 100.0)
-  tab.finger_down(css(".transport"), 300.0, 3.0, finger: 2)
-  slide(tab, 1, 200.0, -50.0)
-  tab.finger_up(finger: 2)
-  tab.finger_up(finger: 1)
+  Hand.finger.press(tab, 100.0, 100.0)
+  Hand.second_finger.press_on(tab, ".transport", 300.0, 3.0)
+  Hand.finger.move(tab, 200.0, -50.0)
+  Hand.second_finger.lift(tab)
+  Hand.finger.lift(tab)
   expect degrees(tab) == 0.0 and Speaker.heard.is_empty()
 }
 
@@ -86,13 +85,13 @@ test "a pinch while it plays strikes each beat once, though its first finger sli
   tab = open_page()
   tab.click("Play")
   wait(Duration.from_ms(start_ms))
-  touch(tab, 1, 0.0, -150.0)
-  slide(tab, 1, slip, -150.0)
+  Hand.finger.press(tab, 0.0, -150.0)
+  Hand.finger.move(tab, slip, -150.0)
   wait(Duration.from_ms(late_ms))
-  touch(tab, 2, slip + 100.0, -150.0)
-  slide(tab, 2, slip + 170.0, -150.0)
-  tab.finger_up(finger: 2)
-  tab.finger_up(finger: 1)
+  Hand.second_finger.press(tab, slip + 100.0, -150.0)
+  Hand.second_finger.move(tab, slip + 170.0, -150.0)
+  Hand.second_finger.lift(tab)
+  Hand.finger.lift(tab)
   played_ms = start_ms + if slip.abs() <= 16.0 { late_ms } else { 0 }
   wait(Duration.from_ms(3500 - played_ms))
   heard = heard_from(Speaker.heard, :slenthem)
@@ -104,47 +103,47 @@ test "a pinch while it plays strikes each beat once, though its first finger sli
 test "a finger's drag is heard once it can't be a pinch, and a later pinch keeps the new place" {
   tab = open_page()
   wait(1s)
-  touch(tab, 1, 200.0, 20.0)
-  slide(tab, 1, 0.0, -200.0)
+  Hand.finger.press(tab, 200.0, 20.0)
+  Hand.finger.move(tab, 0.0, -200.0)
   wait(200ms)
   expect degrees(tab) == 95.7 and Speaker.heard.is_empty()
   wait(100ms)
   expect heard_from(Speaker.heard, :gong).map(it => it.tone.ratio.round_to(2)) == [1.51]
-  touch(tab, 2, 100.0, -200.0)
-  slide(tab, 2, 170.0, -200.0)
+  Hand.second_finger.press(tab, 100.0, -200.0)
+  Hand.second_finger.move(tab, 170.0, -200.0)
   expect text_of(tab, ".depth") == "Depth 4.0" and degrees(tab) == 95.7
 }
 
 test "the wait for a second finger counts from a slip that could still have been a tap" {
   tab = open_page()
-  touch(tab, 1, 0.0, -150.0)
-  slide(tab, 1, -12.0, -150.0)
+  Hand.finger.press(tab, 0.0, -150.0)
+  Hand.finger.move(tab, -12.0, -150.0)
   wait(300ms)
-  slide(tab, 1, -150.0, -150.0)
-  touch(tab, 2, 100.0, -150.0)
+  Hand.finger.move(tab, -150.0, -150.0)
+  Hand.second_finger.press(tab, 100.0, -150.0)
   expect degrees(tab) == 45.0
 }
 
 test "a finger's drag goes on while another finger presses a control" {
   tab = open_page()
-  touch(tab, 1, 200.0, 20.0)
-  slide(tab, 1, 0.0, -200.0)
+  Hand.finger.press(tab, 200.0, 20.0)
+  Hand.finger.move(tab, 0.0, -200.0)
   wait(300ms)
-  tab.finger_down(css(".catch"), 20.0, 20.0, finger: 2)
-  tab.finger_up(finger: 2)
-  slide(tab, 1, -200.0, 0.0)
-  tab.finger_up(finger: 1)
+  Hand.second_finger.press_on(tab, ".catch", 20.0, 20.0)
+  Hand.second_finger.lift(tab)
+  Hand.finger.move(tab, -200.0, 0.0)
+  Hand.finger.lift(tab)
   expect degrees(tab) == 185.7
 }
 
 test "a finger's short drag is heard when it lifts, and the music starts from there" {
   tab = open_page()
   wait(1s)
-  touch(tab, 1, 0.0, -200.0)
-  slide(tab, 1, 20.0, -200.0)
+  Hand.finger.press(tab, 0.0, -200.0)
+  Hand.finger.move(tab, 20.0, -200.0)
   wait(1s)
   expect Speaker.heard.is_empty()
-  tab.finger_up()
+  Hand.finger.lift(tab)
   expect degrees(tab) == 354.3 and Speaker.heard.size == 3
   tab.click("Play")
   wait(500ms)
@@ -171,10 +170,9 @@ test "a pinch on a trackpad zooms as far as the same pinch on a screen" {
 test "turning back sounds the bead that was just passed" {
   tab = open_page()
   wait(1s)
-  point(tab, 0.0, -200.0)
-  tab.pointer_down()
-  point(tab, 20.0, -200.0)
-  tab.pointer_up()
+  Hand.mouse.press(tab, 0.0, -200.0)
+  Hand.mouse.move(tab, 20.0, -200.0)
+  Hand.mouse.lift(tab)
   expect degrees(tab) == 354.3
   expect Speaker.heard.map(it => it.tone.ratio) == [1.0, 1.0, 1.0]
 }

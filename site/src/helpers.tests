@@ -49,6 +49,20 @@ pub fn open_page() -> BrowserTab {
   tab
 }
 
+pub fn open_on_touch_screen(width: Int, height: Int) -> BrowserTab {
+  tab = open_blank_tab()
+  tab.add_touch_screen()
+  tab.resize(width, height)
+  load_page(tab)
+}
+
+// A blank tab can be set up first, as the page has to find it.
+fn load_page(tab: BrowserTab) -> BrowserTab {
+  tab.visit("/")
+  tab.set_frame_rate(2)
+  tab
+}
+
 pub fn open_compose() -> BrowserTab {
   tab = open_page()
   tab.click("Compose")
@@ -66,6 +80,11 @@ pub fn row_of(tab: BrowserTab) -> Text {
     })
     .join(" ")
 }
+
+pub fn row_title(tab: BrowserTab) -> Text { text_of(tab, "#row-title") }
+
+// The beats that the row marks as changed.
+pub fn marked(tab: BrowserTab) -> Text { text_of(tab, ".changed small") }
 
 // Presses the row's first, second or later note.
 pub fn press_note(tab: BrowserTab, place: Int) {
@@ -96,9 +115,7 @@ pub fn open_page_with_piece(record: Str) -> BrowserTab { open_page_with("piece",
 fn open_page_with(key: Str, record: Str) -> BrowserTab {
   tab = open_blank_tab()
   tab.store(:local, key, record)
-  tab.visit("/")
-  tab.set_frame_rate(2)
-  tab
+  load_page(tab)
 }
 
 // A zoom has always settled after this.
@@ -125,34 +142,39 @@ pub fn degrees(tab: BrowserTab) -> F64 {
   transform.replace("rotate(", "").replace(")", "").to_float() else panic("the hand has no angle")
 }
 
-pub fn touch(tab: BrowserTab, finger: Int, across: F64, down: F64) {
-  (x, y) = from_middle(tab, across, down)
-  tab.finger_down(css("canvas"), x, y, finger: finger)
+// Every press in these tests is by one of these, so a test can do the same with any of them.
+pub type Hand = finger | mouse | second_finger
+
+fn Hand.finger_number(self) -> Int {
+  if self == :second_finger { 2 } else { 1 }
 }
 
-pub fn slide(tab: BrowserTab, finger: Int, across: F64, down: F64) {
-  (x, y) = from_middle(tab, across, down)
-  tab.finger_move(css("canvas"), x, y, finger: finger)
-}
-
-pub fn point(tab: BrowserTab, across: F64, down: F64) {
-  (x, y) = from_middle(tab, across, down)
-  tab.point_at(css("canvas"), x, y)
-}
-
-// This is for a test that does the same with either.
-pub type Hand = finger | mouse
-
+// This and `move` take an offset from the middle of the picture.
 pub fn Hand.press(self, tab: BrowserTab, across: F64, down: F64) {
-  if self == :finger { return touch(tab, 1, across, down) }
-  point(tab, across, down)
+  (x, y) = from_middle(tab, across, down)
+  @press_on(tab, "canvas", x, y)
+}
+
+// This takes an offset from the top left corner of any element.
+pub fn Hand.press_on(self, tab: BrowserTab, selector: Str, x: F64, y: F64) {
+  if self != :mouse {
+    return tab.finger_down(css(selector), x, y, finger: @finger_number())
+  }
+
+  tab.point_at(css(selector), x, y)
   tab.pointer_down()
 }
 
 pub fn Hand.move(self, tab: BrowserTab, across: F64, down: F64) {
-  if self == :finger { slide(tab, 1, across, down) } else { point(tab, across, down) }
+  (x, y) = from_middle(tab, across, down)
+  if self == :mouse { return tab.point_at(css("canvas"), x, y) }
+  tab.finger_move(css("canvas"), x, y, finger: @finger_number())
 }
 
 pub fn Hand.lift(self, tab: BrowserTab) {
-  if self == :finger { tab.finger_up(finger: 1) } else { tab.pointer_up() }
+  if self == :mouse { tab.pointer_up() } else { tab.finger_up(finger: @finger_number()) }
+}
+
+pub fn Hand.click(self, tab: BrowserTab, name: Str) {
+  if self == :mouse { tab.click(name) } else { tab.tap(name) }
 }

@@ -1,8 +1,8 @@
 import json
-import test_tabs { BrowserTab, css, open_blank_tab, wait }
+import test_tabs { BrowserTab, css, wait }
 import ./helpers {
-  Ear, degrees, enabled, go_to, heard_from, open_compose, press_note, reopen, row_of, text_of,
-  tune_of,
+  Ear, degrees, enabled, go_to, heard_from, marked, open_compose, open_on_touch_screen, press_note,
+  reopen, row_of, row_title, text_of, tune_of,
 }
 import ./rules/composition { Composition }
 import ./rules/ring { Ring }
@@ -15,10 +15,6 @@ fn open_in(ring: Ring) -> BrowserTab {
   go_to(tab, ring)
   tab
 }
-
-fn title(tab: BrowserTab) -> Text { text_of(tab, "#row-title") }
-
-fn marked(tab: BrowserTab) -> Text { text_of(tab, ".changed small") }
 
 fn saved_notes(tab: BrowserTab) -> List<Int> {
   record = tab.stored(:local, "piece") else panic("no piece is saved")
@@ -39,14 +35,14 @@ test "a repeat is one silent change, which is shown, marked and saved" {
   tab.click("Repeat")
   wait(1s)
   repeated = "2 3 2 5 3 2 3 1 2 2 1 3 2 3 2 6L"
-  expect title(tab) == "Gambang, beats 17 to 32" and row_of(tab) == repeated
+  expect row_title(tab) == "Gambang, beats 17 to 32" and row_of(tab) == repeated
   expect marked(tab) == "19 | 20 | 25 | 30" and Speaker.heard.size == 2
   expect tab.is_visible("Play") and text_of(tab, ".beat") == "Beat 1 of 512"
   tab.click("Undo")
-  expect title(tab) == "Gambang, beats 17 to 32"
+  expect row_title(tab) == "Gambang, beats 17 to 32"
   expect row_of(tab) == "2 3 2 6L 1 6L 1 5L 6L 2 1 3 2 1 2 6L"
   tab.click("Redo")
-  expect title(tab) == "Gambang, beats 17 to 32" and row_of(tab) == repeated
+  expect row_title(tab) == "Gambang, beats 17 to 32" and row_of(tab) == repeated
   reopen(tab)
   go_to(tab, :gambang)
   tab.click("Later")
@@ -61,7 +57,7 @@ test "a ring's last row repeats into its first, and carries the finer notes" {
   expect row_of(tab) == "5L 3L 5L 5L 3L 5L 6L 6L 5L 1 6L 3L 5L 6L 1 1"
   before = saved_notes(tab)
   tab.click("Repeat")
-  expect title(tab) == "Peking, beats 1 to 16" and marked(tab) == "9 | 12"
+  expect row_title(tab) == "Peking, beats 1 to 16" and marked(tab) == "9 | 12"
   expect row_of(tab) == "6L 5L 6L 6L 5L 6L 1 1 6L 2 1 5L 6L 1 2 2"
   for tick, note in saved_notes(tab) {
     expect (note != before[tick]) == (tick + 1 is 2..=17 | 22 | 23)
@@ -78,15 +74,15 @@ test "pressing again carries the figure on, and each press is one Undo" {
   press_note(tab, 5)
   expect marked(tab) == "453"
   tab.click("Repeat")
-  expect title(tab) == "Gambang, beats 465 to 480"
+  expect row_title(tab) == "Gambang, beats 465 to 480"
   expect row_of(tab) == "6L 5L 3L 1L 2L 3L 5L 2L 3L 6L 5L 1 6L 5L 6L 3L"
   tab.click("Repeat")
-  expect title(tab) == "Gambang, beats 481 to 496"
+  expect row_title(tab) == "Gambang, beats 481 to 496"
   expect row_of(tab) == "5L 1 6L 3L 5L 6L 1 5L 6L 2 1 3 2 1 2 6L"
   for _ in 0..2 { tab.click("Undo") }
   expect enabled(tab) == "Undo, Redo, Restore the original"
   tab.click("Undo")
-  expect enabled(tab) == "Redo" and title(tab) == "Gambang, beats 481 to 496"
+  expect enabled(tab) == "Redo" and row_title(tab) == "Gambang, beats 481 to 496"
 }
 
 test "a repeat that moves no note only shows the next row, and doesn't end Redo" {
@@ -96,7 +92,7 @@ test "a repeat that moves no note only shows the next row, and doesn't end Redo"
   tab.click("Undo")
   for _ in 0..4 { tab.click("Earlier") }
   tab.click("Repeat")
-  expect title(tab) == "Gambang, beats 465 to 480" and marked(tab) == ""
+  expect row_title(tab) == "Gambang, beats 465 to 480" and marked(tab) == ""
   expect row_of(tab) == "6L 1 6L 3L 5L 3L 5L 2L 3L 6L 5L 1 6L 5L 6L 3L"
   expect enabled(tab) == "Redo"
 }
@@ -119,7 +115,7 @@ test "Repeat is disabled in the three rings that one row holds" {
   tab = open_compose()
   for ring in Ring.all {
     go_to(tab, ring)
-    expect title(tab).starts_with(ring.title)
+    expect row_title(tab).starts_with(ring.title)
     expect tab.is_disabled("Repeat") == (ring is :gong | :kempul | :slenthem)
   }
 }
@@ -137,25 +133,22 @@ test "Repeat keeps the focus from one key press to the next" {
   tab = open_in(:gambang)
   tab.focus("Later")
   for key in ["tab", "enter", "space"] { tab.press(key) }
-  expect title(tab) == "Gambang, beats 33 to 48" and enabled(tab) == "Undo, Restore the original"
+  expect row_title(tab) == "Gambang, beats 33 to 48"
+    and enabled(tab) == "Undo, Restore the original"
   expect tab.is_focused("Repeat") and tab.is_visible("Play") and degrees(tab) == 0.0
 }
 
 test "on a phone, Repeat fits and stays under her finger, and About explains it" {
   set_time_limit(2m)
-  tab = open_blank_tab()
-  tab.add_touch_screen()
-  tab.resize(320, 568)
-  tab.visit("/")
-  tab.set_frame_rate(2)
+  tab = open_on_touch_screen(320, 568)
   go_to(tab, :gambang)
   for name in ["Compose", "Earlier", "Repeat"] { tab.tap(name) }
-  expect title(tab) == "Gambang, beats 1 to 16" and enabled(tab) == "Undo, Restore the original"
+  expect row_title(tab) == "Gambang, beats 1 to 16" and enabled(tab) == "Undo, Restore the original"
 
   // This row has a gong's arrows, and the next has none.
   place = middle_of(tab, "Repeat")
   tab.tap("Repeat")
-  expect title(tab) == "Gambang, beats 17 to 32" and middle_of(tab, "Repeat") == place
+  expect row_title(tab) == "Gambang, beats 17 to 32" and middle_of(tab, "Repeat") == place
   expect not tab.overflows_horizontally(css("html")) and degrees(tab) == 0.0
   tab.tap("About")
   expect tab.has_text(css(".about"), "Repeat gives the next row this row's figure")

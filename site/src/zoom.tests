@@ -1,6 +1,6 @@
 // Every way of zooming, tried from the middle of the cycle. Add any new one to `Way`.
 import test_tabs { BrowserTab, css, wait }
-import ./helpers { Ear, degrees, heard_from, open_page, pause, slide, text_of, touch }
+import ./helpers { Ear, Hand, degrees, heard_from, open_page, pause, text_of }
 import ./rules/score { score }
 import ./sound/speaker { Speaker }
 import ./sound/tuning { Tuning }
@@ -50,12 +50,12 @@ fn zoom(tab: BrowserTab, way: Way) {
 
 // The first finger slips before the second lands, which is `from` pixels away.
 fn pinch(tab: BrowserTab, from: F64, to: F64) {
-  touch(tab, 1, 30.0, -150.0)
-  slide(tab, 1, 0.0, -150.0)
-  touch(tab, 2, from, -150.0)
-  slide(tab, 2, to, -150.0)
-  tab.finger_up(finger: 2)
-  tab.finger_up(finger: 1)
+  Hand.finger.press(tab, 30.0, -150.0)
+  Hand.finger.move(tab, 0.0, -150.0)
+  Hand.second_finger.press(tab, from, -150.0)
+  Hand.second_finger.move(tab, to, -150.0)
+  Hand.second_finger.lift(tab)
+  Hand.finger.lift(tab)
 }
 
 // Plays for four seconds at depth 6.0, which is bookmarked.
@@ -86,7 +86,7 @@ test "while it's paused, no way of zooming moves the place or makes a sound" {
 type Landing = first | second | after_a_slip
 
 fn touch_elsewhere(tab: BrowserTab, selector: Str) {
-  tab.finger_down(css(selector), 100.0, 3.0, finger: 2)
+  Hand.second_finger.press_on(tab, selector, 100.0, 3.0)
 }
 
 test "two fingers never turn the ring, wherever the other lands and however they leave" {
@@ -97,16 +97,16 @@ test "two fingers never turn the ring, wherever the other lands and however they
     for landing in Landing.all {
       for is_interrupted in [false, true] {
         if landing == :first { touch_elsewhere(tab, selector) }
-        touch(tab, 1, 100.0, 100.0)
-        if landing == :after_a_slip { slide(tab, 1, 120.0, 80.0) }
+        Hand.finger.press(tab, 100.0, 100.0)
+        if landing == :after_a_slip { Hand.finger.move(tab, 120.0, 80.0) }
         if landing != :first { touch_elsewhere(tab, selector) }
-        slide(tab, 1, 200.0, -50.0)
+        Hand.finger.move(tab, 200.0, -50.0)
         wait(300ms)
         if is_interrupted {
           tab.cancel_touch()
         } else {
-          tab.finger_up(finger: 2)
-          tab.finger_up(finger: 1)
+          Hand.second_finger.lift(tab)
+          Hand.finger.lift(tab)
         }
 
         expect (selector, landing, degrees(tab), Speaker.heard.size) == (selector, landing, 0.0, 0)

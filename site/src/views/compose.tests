@@ -1,6 +1,7 @@
 import test_tabs { BrowserTab, css, wait }
 import ../helpers {
-  Ear, degrees, heard_from, open_compose, open_page, pause, row_of, settle, text_of, tune_of,
+  Ear, degrees, heard_from, open_compose, open_page, pause, row_of, row_title, settle, text_of,
+  tune_of,
 }
 import ../sound/speaker { Speaker }
 
@@ -11,7 +12,7 @@ fn beat_at_needle(tab: BrowserTab) -> Text { text_of(tab, ".note[aria-current=tr
 test "the row has the ring's notes, with the beads' dots and colors" {
   set_time_limit(2m)
   tab = open_compose()
-  expect text_of(tab, "#row-title") == "Slenthem, beats 1 to 16"
+  expect row_title(tab) == "Slenthem, beats 1 to 16"
   expect row_of(tab) == "6L 1 2 5 3 3 5 5 6 5 3 3 2 6L 1 5L"
   expect tab.is_visible("Beat 1, low 6") and tab.is_visible("Beat 9, middle 6")
   for beat, hue in [40, 4, 24, 4] {
@@ -20,7 +21,7 @@ test "the row has the ring's notes, with the beads' dots and colors" {
 
   tab.press("1")
   settle()
-  expect text_of(tab, "#row-title") == "Gong, beats 1 to 4" and row_of(tab) == "6L 3 6 2"
+  expect row_title(tab) == "Gong, beats 1 to 4" and row_of(tab) == "6L 3 6 2"
   expect tab.is_disabled("Earlier") and tab.is_disabled("Later")
 }
 
@@ -31,19 +32,19 @@ test "opening the tab or changing ring finds the needle, and otherwise the row s
   tab.press("left")
   settle()
   tab.click("Compose")
-  expect text_of(tab, "#row-title") == "Saron, beats 17 to 32" and beat_at_needle(tab) == "32"
+  expect row_title(tab) == "Saron, beats 17 to 32" and beat_at_needle(tab) == "32"
   tab.click("Later")
   tab.type("Depth", "3400")
   wait(1s)
-  expect text_of(tab, "#row-title") == "Saron, beats 1 to 16" and beat_at_needle(tab) == ""
+  expect row_title(tab) == "Saron, beats 1 to 16" and beat_at_needle(tab) == ""
   tab.type("Depth", "3600")
   wait(1s)
-  expect text_of(tab, "#row-title") == "Bonang, beats 49 to 64" and beat_at_needle(tab) == "63"
+  expect row_title(tab) == "Bonang, beats 49 to 64" and beat_at_needle(tab) == "63"
   tab.click("Earlier")
-  expect text_of(tab, "#row-title") == "Bonang, beats 33 to 48"
+  expect row_title(tab) == "Bonang, beats 33 to 48"
   tab.click("About")
   tab.click("Compose")
-  expect text_of(tab, "#row-title") == "Bonang, beats 49 to 64"
+  expect row_title(tab) == "Bonang, beats 49 to 64"
   expect degrees(tab) == 348.8 and Speaker.heard.is_empty()
 }
 

@@ -1,6 +1,7 @@
-import test_tabs { css, open_blank_tab, wait }
+import test_tabs { css, wait }
 import ../helpers {
-  Ear, degrees, go_to, heard_from, open_compose, press_note, row_of, settle, text_of, tune_of,
+  Ear, degrees, go_to, heard_from, marked, open_compose, open_on_touch_screen, press_note, row_of,
+  row_title, settle, text_of, tune_of,
 }
 import ../sound/speaker { Speaker }
 
@@ -11,13 +12,13 @@ test "a pressed ornament flips and sounds once, and the finer rings bend to it" 
   tab = open_compose()
   tab.click("Beat 2, middle 1")
   wait(1s)
-  expect tab.is_visible("Beat 2, middle 3, changed") and text_of(tab, ".changed small") == "2"
+  expect tab.is_visible("Beat 2, middle 3, changed") and marked(tab) == "2"
   expect tune_of(Speaker.heard, :struck(:slenthem)) == "3" and Speaker.heard.size == 1
   expect tab.is_visible("Play") and degrees(tab) == 0.0
   go_to(tab, :saron)
-  expect row_of(tab).starts_with("6L 5 3 1 ") and text_of(tab, ".changed small") == "3"
+  expect row_of(tab).starts_with("6L 5 3 1 ") and marked(tab) == "3"
   press_note(tab, 3)
-  expect row_of(tab).starts_with("6L 2 1 1 ") and tab.count(css(".changed")) == 0
+  expect row_of(tab).starts_with("6L 2 1 1 ") and marked(tab) == ""
   expect tune_of(Speaker.heard, :struck(:saron)) == "1" and Speaker.heard.size == 2
   expect tab.is_disabled("Restore the original")
 }
@@ -27,7 +28,7 @@ test "a gong goes from low 6 to middle 6, and carries the moth with it" {
   tab = open_compose()
   expect tab.is_disabled("Lower the gong on beat 1") and tab.is_disabled("Raise the gong on beat 9")
   tab.click("Raise the gong on beat 1")
-  expect row_of(tab) == "1 1 2 5 3 3 5 5 6 5 3 3 2 1 2 6L" and text_of(tab, ".changed small") == "1"
+  expect row_of(tab) == "1 1 2 5 3 3 5 5 6 5 3 3 2 1 2 6L" and marked(tab) == "1"
   tab.click("Lower the gong on beat 9")
   expect row_of(tab) == "1 1 2 5 3 2 3 3 5 5 3 3 2 1 2 6L"
   expect tune_of(Speaker.heard, :struck(:slenthem)) == "1 5" and Speaker.heard.size == 2
@@ -64,7 +65,7 @@ test "the reply goes as soon as she leaves its row or its ring, and doesn't come
     tab.click(away)
     expect text_of(tab, ".refusal") == ""
     tab.click(back)
-    expect text_of(tab, "#row-title") == "Gambang, beats 1 to 16" and text_of(tab, ".refusal") == ""
+    expect row_title(tab) == "Gambang, beats 1 to 16" and text_of(tab, ".refusal") == ""
   }
 
   // Neither the music nor a zoom within the ring takes it away.
@@ -75,7 +76,7 @@ test "the reply goes as soon as she leaves its row or its ring, and doesn't come
   expect text_of(tab, ".refusal") == reply
   tab.press("7")
   wait(1s)
-  expect text_of(tab, "#row-title") == "Peking, beats 1 to 16" and text_of(tab, ".refusal") == ""
+  expect row_title(tab) == "Peking, beats 1 to 16" and text_of(tab, ".refusal") == ""
 
   // A new reply has its own four seconds.
   press_note(tab, 1)
@@ -168,10 +169,7 @@ test "a lookalike of the moth isn't locked, has no flute and can't be caught" {
 }
 
 test "she can compose by finger on a phone, and read how" {
-  tab = open_blank_tab()
-  tab.add_touch_screen()
-  tab.resize(320, 568)
-  tab.visit("/")
+  tab = open_on_touch_screen(320, 568)
   for name in [
     "Compose",
     "Beat 2, middle 1",
