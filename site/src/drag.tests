@@ -1,15 +1,9 @@
 // What's heard when the ring is turned while it plays. The slenthem's second beat is due at 875 ms.
 import test_tabs { wait }
-import ./helpers { Ear, Hand, Heard, heard_from, open_compose, open_page, press_note, settle }
-import ./rules/ring { Ring }
+import ./helpers { Ear, Hand, heard_from, open_compose, open_page, press_note, settle, tune_of }
 import ./sound/speaker { Speaker }
 
 with test_tabs, Speaker = Ear {}
-
-// A ring's beats in the order that they sound, which needn't be the order that they were cued in.
-fn pitches(heard: [Heard], ring: Ring) -> List<F64> {
-  heard_from(heard, ring).sorted_by(it => it.ms).map(it => it.tone.ratio.round_to(2))
-}
 
 test "a drag forward sounds a cued beat once, whether it passes the bead or stops short" {
   set_time_limit(2m)
@@ -26,7 +20,7 @@ test "a drag forward sounds a cued beat once, whether it passes the bead or stop
 
   // The fifth beat may have been cued by now, but it hasn't sounded.
   heard = Speaker.heard.filter(it => it.ms - Speaker.heard[0].ms <= 3_300.0)
-  expect pitches(heard, :slenthem) == [1.0, 1.15, 1.32, 1.74]
+  expect tune_of(heard, :struck(:slenthem)) == "6L 1 2 5"
 }
 
 test "a bead that's pulled back is plucked, and sounds again when it next comes to the needle" {
@@ -38,7 +32,7 @@ test "a bead that's pulled back is plucked, and sounds again when it next comes 
   wait(500ms)
   Hand.mouse.lift(tab)
   wait(1s)
-  expect pitches(Speaker.heard, :slenthem) == [1.0, 1.15, 1.15, 1.15]
+  expect tune_of(Speaker.heard, :struck(:slenthem)) == "6L 1 1 1"
 }
 
 test "a bead that's plucked just as the drag ends isn't struck again by Play" {
@@ -50,8 +44,8 @@ test "a bead that's plucked just as the drag ends isn't struck again by Play" {
   wait(1s)
   tab.click("Play")
   wait(1s)
-  expect pitches(Speaker.heard, :slenthem) == [1.51, 1.51]
-    and pitches(Speaker.heard, :gong) == [1.51]
+  expect tune_of(Speaker.heard, :struck(:slenthem)) == "3 3"
+    and tune_of(Speaker.heard, :struck(:gong)) == "3"
 }
 
 test "a bead that's pulled forward sounds at once, unless an earlier beat is still to be heard" {
@@ -89,5 +83,5 @@ test "a pluck sounds the note that she has composed" {
   Speaker.heard = []
   Hand.mouse.press(tab, 0.0, -150.0)
   Hand.mouse.move(tab, -80.0, -150.0)
-  expect pitches(Speaker.heard, :slenthem) == [1.51]
+  expect tune_of(Speaker.heard, :struck(:slenthem)) == "3"
 }

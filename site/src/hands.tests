@@ -1,5 +1,5 @@
 import test_tabs { css, wait }
-import ./helpers { Ear, Hand, degrees, heard_from, open_page, settle, text_of }
+import ./helpers { Ear, Hand, degrees, heard_from, open_page, settle, text_of, tune_of }
 import ./sound/speaker { Speaker }
 
 with test_tabs, Speaker = Ear {}
@@ -24,7 +24,7 @@ test "a drag turns the cycle and sounds the bead that it pulls past the needle" 
   Hand.mouse.move(tab, 0.0, -200.0)
   Hand.mouse.lift(tab)
   expect degrees(tab) == 95.7 and text_of(tab, ".depth") == "Depth 3.0"
-  expect heard_from(Speaker.heard, :gong).map(it => it.tone.ratio.round_to(2)) == [1.51]
+  expect tune_of(Speaker.heard, :struck(:gong)) == "3"
   expect tab.is_visible("Play")
 }
 
@@ -95,7 +95,7 @@ test "a pinch while it plays strikes each beat once, though its first finger sli
   played_ms = start_ms + if slip.abs() <= 16.0 { late_ms } else { 0 }
   wait(Duration.from_ms(3500 - played_ms))
   heard = heard_from(Speaker.heard, :slenthem)
-  expect heard.map(it => it.tone.ratio.round_to(2)) == [1.0, 1.15, 1.32, 1.74]
+  expect tune_of(heard, :struck(:slenthem)) == "6L 1 2 5"
   expect text_of(tab, ".depth") == "Depth {depth}"
   if start_ms >= 800 { expect (heard[1].ms - heard[0].ms).is_near(875.0, 1.0) }
 }
@@ -108,7 +108,7 @@ test "a finger's drag is heard once it can't be a pinch, and a later pinch keeps
   wait(200ms)
   expect degrees(tab) == 95.7 and Speaker.heard.is_empty()
   wait(100ms)
-  expect heard_from(Speaker.heard, :gong).map(it => it.tone.ratio.round_to(2)) == [1.51]
+  expect tune_of(Speaker.heard, :struck(:gong)) == "3"
   Hand.second_finger.press(tab, 100.0, -200.0)
   Hand.second_finger.move(tab, 170.0, -200.0)
   expect text_of(tab, ".depth") == "Depth 4.0" and degrees(tab) == 95.7
@@ -174,5 +174,5 @@ test "turning back sounds the bead that was just passed" {
   Hand.mouse.move(tab, 20.0, -200.0)
   Hand.mouse.lift(tab)
   expect degrees(tab) == 354.3
-  expect Speaker.heard.map(it => it.tone.ratio) == [1.0, 1.0, 1.0]
+  expect Speaker.heard.map(it => it.note()) == [0, 0, 0]
 }

@@ -23,22 +23,31 @@ pub fn heard_from(heard: [Heard], ring: Ring) -> List<Heard> {
   heard.filter(it => it.tone.part == :struck(ring))
 }
 
-pub fn flute_pitches(heard: [Heard]) -> List<F64> {
-  heard.filter(it => it.tone.part == :flute).map(it => it.tone.ratio.round_to(2))
+// These are written out by hand, and not taken from the program.
+const slendro_cents = [0.0, 245.0, 476.0, 717.0, 960.0]
+
+// How many steps of sléndro a tone is above the great gong. It's none unless it's exactly on one.
+pub fn Heard.note(self) -> Int? {
+  cents = 1200.0 * @tone.ratio.log2()
+  nearest = (cents / 240.0).round().to_int_clamped()
+  exact = 1200.0 * F64(nearest.floor_div(5)) + slendro_cents[nearest.floor_mod(5)]
+  if cents.is_near(exact, 1e-6) { nearest } else { none }
 }
 
-// What an instrument played, as in "6L 3 2HH", where L is a dot below and H is one above. Sléndro's
-// steps are nearly even, so a pitch can be rounded to its note.
+// A note as in "6L" or "2HH", where L is a dot below and H is one above.
+fn written(note: Int) -> Text {
+  octave = (note - 1).floor_div(5)
+  dots = "L".repeat(max(-octave, 0)) + "H".repeat(max(octave, 0))
+  "{[1, 2, 3, 5, 6][(note - 1).floor_mod(5)]}{dots}"
+}
+
+// What an instrument played, in the order that it sounds, as in "6L 3 2HH". A pitch that isn't in
+// sléndro is given as a multiple of the great gong's, as in "(1.36)".
 pub fn tune_of(heard: [Heard], part: Part) -> Text {
   heard
     .filter(it => it.tone.part == part)
     .sorted_by(it => it.ms)
-    .map(it => {
-      above_middle_1 = (5.0 * it.tone.ratio.log2()).round().to_int_clamped() - 1
-      octave = above_middle_1.floor_div(5)
-      dots = "L".repeat(max(-octave, 0)) + "H".repeat(max(octave, 0))
-      "{[1, 2, 3, 5, 6][above_middle_1.floor_mod(5)]}{dots}"
-    })
+    .map(it => it.note().map(written) else "({it.tone.ratio.to_fixed(2)})")
     .join(" ")
 }
 

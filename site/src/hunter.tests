@@ -1,5 +1,5 @@
 import test_tabs { BrowserTab, css, wait }
-import ./helpers { Ear, flute_pitches, open_page, open_page_having_caught, settle, text_of }
+import ./helpers { Ear, open_page, open_page_having_caught, settle, text_of, tune_of }
 import ./sound/speaker { Speaker }
 
 with test_tabs, Speaker = Ear {}
@@ -20,9 +20,9 @@ test "the hints lead to the first motif, which the flute sings and she catches o
   expect reply_to_catch(tab) == "Not yet. Something hides in this ring, 6 seconds ahead."
   tab.click("Play")
   wait(5s)
-  expect flute_pitches(Speaker.heard).is_empty() and tab.count(css(".calling")) == 0
+  expect tune_of(Speaker.heard, :flute) == "" and tab.count(css(".calling")) == 0
   wait(5s)
-  expect flute_pitches(Speaker.heard) == [1.32, 1.51, 1.51, 1.74, 1.51, 1.74, 1.74, 2.0]
+  expect tune_of(Speaker.heard, :flute) == "2 3 3 5 3 5 5 6"
   expect tab.count(css(".calling")) == 1 and tab.is_visible("A flute is singing. Catch it!")
   tab.click("Pause")
   expect text_of(tab, ".advice") == "Something is here. Catch it!"
@@ -40,7 +40,7 @@ test "a motif whose first note is sung just after Pause can be caught" {
   wait(5250ms)
   tab.click("Pause")
   wait(300ms)
-  expect flute_pitches(Speaker.heard) == [1.32]
+  expect tune_of(Speaker.heard, :flute) == "2"
   expect reply_to_catch(tab) == "Caught! The temple stairs. 6 to go."
 }
 

@@ -1,5 +1,5 @@
 import test_tabs { BrowserTab, role, wait }
-import ./helpers { Ear, Heard, heard_from, open_page, settle, text_of }
+import ./helpers { Ear, Heard, heard_from, open_page, settle, text_of, tune_of }
 import ./rules/ring { Ring }
 
 with test_tabs, Speaker = Ear {}
@@ -13,7 +13,7 @@ test "zoomed out, all that's heard is four gongs, evenly spaced" {
   wait(8s)
   heard = Speaker.heard
   expect heard.size == 4 and heard_from(heard, :gong) == heard
-  expect heard.map(it => it.tone.ratio.round_to(2)) == [1.0, 1.51, 2.0, 1.32]
+  expect tune_of(heard, :struck(:gong)) == "6L 3 6 2"
   for i, it in heard { expect (it.ms - heard[0].ms).is_near(2_250.0 * F64(i), 2.0) }
 }
 
@@ -22,12 +22,10 @@ fn expect_nested(heard: [Heard], parent: Ring, child: Ring) {
   (above, below) = (heard_from(heard, parent), heard_from(heard, child))
   expect above.size >= 2
   for i in 0..above.size - 1 {
-    expect below[2 * i].ms == above[i].ms and below[2 * i].tone.ratio == above[i].tone.ratio
+    expect below[2 * i].ms == above[i].ms and below[2 * i].note() == above[i].note()
     expect above[i].ms < below[2 * i + 1].ms < above[i + 1].ms
-
-    // A step of sléndro is about 15%.
-    step = below[2 * i + 1].tone.ratio / above[i + 1].tone.ratio
-    expect 1.14 < max(step, 1.0 / step) < 1.16
+    landing = above[i + 1].note() else panic("a note is out of tune")
+    expect below[2 * i + 1].note() == landing - 1 or below[2 * i + 1].note() == landing + 1
   }
 }
 
@@ -53,8 +51,7 @@ test "through zooms and a pause, the slenthem's tune goes on with no note lost o
   }
 
   wait(3s)
-  tune = heard_from(Speaker.heard, :slenthem).map(it => it.tone.ratio.round_to(2))
-  expect tune == [1.0, 1.15, 1.32, 1.74, 1.51, 1.51, 1.74]
+  expect tune_of(Speaker.heard, :struck(:slenthem)) == "6L 1 2 5 3 3 5"
 }
 
 test "after Pause and a zoom right in, Play doesn't begin with a rest" {

@@ -1,5 +1,5 @@
 import test_tabs { wait }
-import ./helpers { Ear, flute_pitches, heard_from, open_page }
+import ./helpers { Ear, open_page, tune_of }
 
 with test_tabs, Speaker = Ear {}
 
@@ -11,10 +11,10 @@ test "a new tuning starts with the next note, and the tune carries on" {
   wait(2s)
   tab.click("Hear motif 2")
   wait(100ms)
-  tune = heard_from(Speaker.heard, :slenthem).map(it => it.tone.ratio.round_to(2))
-  expect tune == [1.0, 1.15, 1.36, 1.88] and flute_pitches(Speaker.heard) == [2.0]
+  expect tune_of(Speaker.heard, :struck(:slenthem)) == "6L 1 (1.36) (1.88)"
+  expect tune_of(Speaker.heard, :flute) == "6"
   wait(300ms)
-  expect flute_pitches(Speaker.heard) == [2.0, 1.88]
+  expect tune_of(Speaker.heard, :flute) == "6 (1.88)"
 }
 
 test "the volume reaches the speaker, and both choices outlast a reload" {

@@ -5,7 +5,6 @@ import test_tabs { BrowserTab, wait }
 import ./helpers { Ear, Hand, degrees, heard_from, open_page, settle, text_of }
 import ./rules/score { score }
 import ./sound/speaker { Speaker }
-import ./sound/tuning { Tuning }
 
 with test_tabs, Speaker = Ear {}
 
@@ -52,7 +51,7 @@ test "a click that slides 16 pixels starts the music, and one that goes further 
   expect tab.is_visible(button) and degrees(tab) == angle
 
   // The great gong has three rings, whether it's played or plucked.
-  expect Speaker.heard.map(it => it.tone.ratio) == [1.0, 1.0, 1.0]
+  expect Speaker.heard.map(it => it.note()) == [0, 0, 0]
 }
 
 // A point in any direction from the landing, and this many pixels from it.
@@ -93,7 +92,7 @@ test "however a press wanders within 16 pixels, it's a tap, and the tune keeps i
   heard = heard_from(Speaker.heard, :slenthem)
   expect heard.size > 4
   for i, it in heard {
-    expect it.tone.ratio == Tuning.slendro.ratio(score.melody(:slenthem)[i])
+    expect it.note() == score.melody(:slenthem)[i]
     expect (it.ms - heard[0].ms).is_near(875.0 * F64(i), 1.0)
   }
 }

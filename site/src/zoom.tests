@@ -3,7 +3,6 @@ import test_tabs { BrowserTab, css, wait }
 import ./helpers { Ear, Hand, degrees, heard_from, open_page, pause, text_of }
 import ./rules/score { score }
 import ./sound/speaker { Speaker }
-import ./sound/tuning { Tuning }
 
 with test_tabs, Speaker = Ear {}
 
@@ -128,8 +127,8 @@ test "while it plays, no way of zooming makes the hand jump, or loses or repeats
   }
 
   heard = heard_from(Speaker.heard, :gender)
-  tune = score.melody(:gender).map(note => Tuning.slendro.ratio(note))
-  expect heard.size > 30 and heard.map(it => it.tone.ratio) == tune[..heard.size]
+  expect heard.size > 30
+  for i, it in heard { expect it.note() == score.melody(:gender)[i] }
 
   // Its beat lasts from 281 ms to 563 at these depths.
   for i in 1..heard.size { expect 280.0 < heard[i].ms - heard[i - 1].ms < 564.0 }

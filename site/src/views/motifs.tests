@@ -1,10 +1,10 @@
 import test_tabs { css, wait }
-import ../helpers { Ear, degrees, flute_pitches, open_page, open_page_having_caught, text_of }
+import ../helpers { Ear, degrees, open_page, open_page_having_caught, text_of, tune_of }
 import ../sound/speaker { Speaker }
 
 with test_tabs, Speaker = Ear {}
 
-const frog: List<F64> = [1.74, 1.51, 2.0, 1.74, 1.15, 1.32, 1.74, 1.51]
+const frog = "5 3 6 5 1 2 5 3"
 
 test "a caught motif shows its name and its ring, and the rest keep their secret" {
   tab = open_page_having_caught(`"moth", "frog"`)
@@ -30,7 +30,7 @@ test "a preview plays the tune alone while the piece waits, and another cuts it 
   wait(200ms)
   tab.click("Hear motif 3")
   wait(2300ms)
-  expect flute_pitches(Speaker.heard) == [1.32, 1.51] + frog
+  expect tune_of(Speaker.heard, :flute) == "2 3 {frog}"
   expect degrees(tab) == place
   wait(1500ms)
   expect (degrees(tab) - place).is_near(36.0, 3.0) and tab.is_visible("Motifs 0/7")
@@ -42,7 +42,7 @@ test "a visit goes to the motif's ring and plays all of it, even from the far en
   wait(3s)
   tab.click("Visit The frog")
   wait(5s)
-  expect text_of(tab, ".ring") == "Bonang" and flute_pitches(Speaker.heard) == frog
+  expect text_of(tab, ".ring") == "Bonang" and tune_of(Speaker.heard, :flute) == frog
 }
 
 test "she's told when she has them all, and is asked before they're hidden again" {
@@ -68,6 +68,6 @@ test "Play cuts a preview short, and the piece starts at once" {
   wait(400ms)
   tab.click("Play")
   wait(1s)
-  expect flute_pitches(Speaker.heard) == frog[..2] and text_of(tab, ".beat") == "Beat 2 of 16"
+  expect tune_of(Speaker.heard, :flute) == "5 3" and text_of(tab, ".beat") == "Beat 2 of 16"
   expect tab.count(css(`.contour circle[r="4.5"]`)) == 0
 }

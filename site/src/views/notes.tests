@@ -135,7 +135,7 @@ test "a cued beat keeps its old note in every ring and the flute" {
   press_note(tab, 1)
   wait(500ms)
   beat = Speaker.heard.filter(it => (it.ms - Speaker.heard[0].ms).is_near(4_500.0, 2.0))
-  expect beat.map(it => it.tone.ratio.round_to(2)) == [1.32; 6] and beat[5].tone.part == :flute
+  expect beat.size == 6 and beat.all(it => it.note() == 2) and beat[5].tone.part == :flute
   expect tab.is_visible("Beat 17, middle 5, changed")
 }
 
@@ -152,8 +152,7 @@ test "the highest note has two dots, and sounds two octaves and two steps up" {
   expect row_of(tab).starts_with("6L 2HH 1HH 1HH 6H ") and tab.is_visible("Beat 2, very high 2")
   tab.click("Play")
   wait(300ms)
-  heard = heard_from(Speaker.heard, :gambang)
-  expect (heard[1].tone.ratio / heard[0].tone.ratio).round_to(2) == 5.27
+  expect tune_of(Speaker.heard, :struck(:gambang)).starts_with("6L 2HH ")
 }
 
 test "a lookalike of the moth isn't locked, has no flute and can't be caught" {
