@@ -1,5 +1,5 @@
 import test_tabs { css, open_tab, wait }
-import ./helpers { Ear, degrees, from_middle, open_page, pause, settle, text_of }
+import ./helpers { Ear, degrees, from_middle, go_to, open_page, pause, settle, text_of }
 
 with test_tabs, Speaker = Ear {}
 
@@ -109,8 +109,7 @@ test "the guide doesn't ask her to zoom in from the deepest ring" {
   tab.press("right")
   tab.click("Play")
   tab.click("Pause")
-  tab.press("8")
-  settle()
+  go_to(tab, :gambang)
   expect text_of(tab, ".advice") == "Fireflies mark a hidden motif. Listen for a flute."
   tab.press("7")
   expect text_of(tab, ".advice").contains("Zoom in")

@@ -1,7 +1,7 @@
 import test_tabs { wait }
 import ./helpers {
-  Ear, enabled, heard_from, open_compose, open_page_having_caught, open_page_with_piece, press_note,
-  reopen, row_of, tune_of,
+  Ear, enabled, go_to, heard_from, open_compose, open_page_having_caught, open_page_with_piece,
+  press_note, reopen, row_of, tune_of,
 }
 import ./sound/speaker { Speaker }
 
@@ -100,8 +100,7 @@ test "she can still compose and undo when the browser has no room to save" {
 test "a burst of changes in the deepest ring moves no beat" {
   set_time_limit(2m)
   tab = open_compose()
-  tab.press("8")
-  wait(3s)
+  go_to(tab, :gambang)
   tab.click("Play")
   for _ in 0..8 {
     press_note(tab, 16)

@@ -1,6 +1,6 @@
 // What's heard when the ring is turned while it plays. The slenthem's second beat is due at 875 ms.
 import test_tabs { wait }
-import ./helpers { Ear, Hand, heard_from, open_compose, open_page, press_note, settle, tune_of }
+import ./helpers { Ear, Hand, go_to, heard_from, open_compose, open_page, press_note, tune_of }
 import ./sound/speaker { Speaker }
 
 with test_tabs, Speaker = Ear {}
@@ -63,8 +63,7 @@ test "a bead that's pulled forward sounds at once, unless an earlier beat is sti
 
 test "after the right arrow, no beat overtakes one that was cued before it" {
   tab = open_page()
-  tab.click("Gambang, 512 beats")
-  settle()
+  go_to(tab, :gambang)
   tab.click("Play")
   for _ in 0..4 {
     wait(135ms)

@@ -109,9 +109,13 @@ pub fn reopen(tab: BrowserTab) {
   tab.click("Compose")
 }
 
+// Waits out a zoom. The longest, from the first ring to the last, takes under 1.9 seconds.
+pub fn settle() { wait(2s) }
+
+// Use this to get to a ring, unless the test is about some other way of zooming.
 pub fn go_to(tab: BrowserTab, ring: Ring) {
   tab.press("{Int(ring) + 1}")
-  wait(2s)
+  settle()
 }
 
 // Opens the page for someone who has already caught these motifs, such as `"frog", "moth"`.
@@ -126,9 +130,6 @@ fn open_page_with(key: Str, record: Str) -> BrowserTab {
   tab.store(:local, key, record)
   load_page(tab)
 }
-
-// A zoom has always settled after this.
-pub fn settle() { wait(3s) }
 
 // The music and the ring run on for 150 ms after Pause.
 pub fn pause(tab: BrowserTab) {

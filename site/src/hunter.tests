@@ -1,5 +1,5 @@
 import test_tabs { BrowserTab, css, wait }
-import ./helpers { Ear, open_page, open_page_having_caught, settle, text_of, tune_of }
+import ./helpers { Ear, go_to, open_page, open_page_having_caught, settle, text_of, tune_of }
 import ./sound/speaker { Speaker }
 
 with test_tabs, Speaker = Ear {}
@@ -46,16 +46,14 @@ test "a motif whose first note is sung just after Pause can be caught" {
 
 test "a tap on the picture catches a motif too, and it's still caught after a reload" {
   tab = open_page()
-  tab.click("Bonang, 64 beats")
-  settle()
+  go_to(tab, :bonang)
   tab.click("Play")
   wait(4s)
   tab.click(css("canvas"))
   tab.reload()
   tab.set_frame_rate(2)
   expect tab.is_visible("Motifs 1/7") and text_of(tab, ".caught strong") == "The frog"
-  tab.click("Bonang, 64 beats")
-  settle()
+  go_to(tab, :bonang)
 
   // With the frog caught, the next is the terraces, 41/64 of 26 seconds in.
   expect reply_to_catch(tab) == "Not yet. Something hides in this ring, 17 seconds ahead."
@@ -69,9 +67,8 @@ test "once the deep motifs are caught, the hints point outward, and then there a
   )
 
   tab = open_page_having_caught(caught)
-  tab.click("Gambang, 512 beats")
+  go_to(tab, :gambang)
   for _ in 0..2 { tab.press("right") }
-  settle()
   expect reply_to_catch(tab) == expected
   wait(5s)
   expect text_of(tab, ".advice") == "Press Play, with your sound on."

@@ -3,6 +3,7 @@ import ./helpers {
   Ear, Hand, degrees, enabled, go_to, open_compose, open_page, open_page_with_piece, row_of, settle,
   text_of,
 }
+import ./rules/ring { Ring }
 import ./sound/speaker { Speaker }
 
 with test_tabs, Speaker = Ear {}
@@ -15,9 +16,16 @@ test "all seven motifs can be caught by keys alone, a step at a time" {
   tab = if each(false, true) { open_page_with_piece(moved) } else { open_page() }
 
   // Each step is 16 ticks, and each row goes on from the last one's place.
-  for (ring, steps) in [("6", 3), ("5", 2), ("4", 4), ("7", 8), ("5", 4), ("6", 6), ("8", 5)] {
-    tab.press(ring)
-    wait(1s)
+  for (ring, steps) in [
+    (Ring.gender, 3),
+    (:bonang, 2),
+    (:saron, 4),
+    (:peking, 8),
+    (:bonang, 4),
+    (:gender, 6),
+    (:gambang, 5),
+  ] {
+    go_to(tab, ring)
     for _ in 0..steps { tab.press("right") }
     tab.press("c")
   }
@@ -64,8 +72,7 @@ test "she can compose by keys alone, and a note keeps the focus through a zoom" 
   }
 
   expect row_of(tab).starts_with("1 3 2 5 ") and tab.is_focused("Beat 2, middle 3, changed")
-  tab.press("4")
-  wait(1s)
+  go_to(tab, :saron)
   expect tab.is_focused("Beat 2, middle 5") and tab.is_visible("Play") and degrees(tab) == 0.0
 }
 

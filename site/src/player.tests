@@ -1,13 +1,12 @@
 import test_tabs { BrowserTab, role, wait }
-import ./helpers { Ear, Heard, heard_from, open_page, settle, text_of, tune_of }
+import ./helpers { Ear, Heard, go_to, heard_from, open_page, text_of, tune_of }
 import ./rules/ring { Ring }
 
 with test_tabs, Speaker = Ear {}
 
 test "zoomed out, all that's heard is four gongs, evenly spaced" {
   tab = open_page()
-  tab.click("Gong, 4 beats")
-  settle()
+  go_to(tab, :gong)
   expect Speaker.heard.is_empty()
   tab.click("Play")
   wait(8s)
@@ -31,8 +30,7 @@ fn expect_nested(heard: [Heard], parent: Ring, child: Ring) {
 
 test "each ring is heard twice for each stroke of its parent, and steps onto the next" {
   tab = open_page()
-  tab.click("Gambang, 512 beats")
-  settle()
+  go_to(tab, :gambang)
   tab.click("Play")
   wait(4600ms)
   for level in 3..8 {
@@ -56,18 +54,16 @@ test "through zooms and a pause, the slenthem's tune goes on with no note lost o
 
 test "after Pause and a zoom right in, Play doesn't begin with a rest" {
   tab = open_page()
-  tab.click("Gong, 4 beats")
-  settle()
+  go_to(tab, :gong)
   tab.click("Play")
   wait(1s)
   tab.click("Pause")
-  tab.click("Gambang, 512 beats")
-  settle()
+  go_to(tab, :gambang)
   tab.click("Play")
   wait(2s)
 
-  // Play was pressed four seconds after the great gong, and the gambang's beat is 141 ms.
-  expect 4_000.0 <= heard_from(Speaker.heard, :gambang)[0].ms - Speaker.heard[0].ms < 4_141.0
+  // Play was pressed three seconds after the great gong, and the gambang's beat is 141 ms.
+  expect 3_000.0 <= heard_from(Speaker.heard, :gambang)[0].ms - Speaker.heard[0].ms < 3_141.0
 }
 
 // The dial says, for example, "Beat 5 of 16".
@@ -83,8 +79,7 @@ test "however it's stopped, the beats that were heard are the ones that passed t
   tab.click("Pause")
   for i, level in [0, 7, 1, 6, 7, 3, 5, 2, 4, 7] {
     ring = Ring.all[level]
-    tab.press("{level + 1}")
-    settle()
+    go_to(tab, ring)
     before = beat_shown(tab)
     Speaker.heard = []
     tab.click("Play")

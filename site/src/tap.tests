@@ -2,7 +2,7 @@
 import math { tau }
 import random
 import test_tabs { BrowserTab, wait }
-import ./helpers { Ear, Hand, degrees, heard_from, open_page, settle, text_of }
+import ./helpers { Ear, Hand, degrees, go_to, heard_from, open_page, text_of }
 import ./rules/score { score }
 import ./sound/speaker { Speaker }
 
@@ -12,8 +12,7 @@ test "a shaky tap catches the motif" {
   set_time_limit(2m)
   hand = each(Hand.finger, Hand.mouse)
   tab = open_page()
-  tab.click("Saron, 32 beats")
-  settle()
+  go_to(tab, :saron)
   tab.click("Play")
   wait(7s)
   hand.press(tab, 0.0, -150.0)

@@ -1,6 +1,6 @@
 // Every way of zooming, tried from the middle of the cycle. Add any new one to `Way`.
 import test_tabs { BrowserTab, css, wait }
-import ./helpers { Ear, Hand, degrees, heard_from, open_page, pause, text_of }
+import ./helpers { Ear, Hand, degrees, go_to, heard_from, open_page, pause, text_of }
 import ./rules/score { score }
 import ./sound/speaker { Speaker }
 
@@ -60,10 +60,9 @@ fn pinch(tab: BrowserTab, from: F64, to: F64) {
 // Plays for four seconds at depth 6.0, which is bookmarked.
 fn open_playing() -> BrowserTab {
   tab = open_page()
-  tab.click("Gendèr, 128 beats")
+  go_to(tab, :gender)
   tab.click("Bookmark")
   tab.click("Bookmarks 1")
-  wait(2s)
   tab.click("Play")
   wait(4s)
   tab

@@ -1,7 +1,7 @@
 import test_tabs { BrowserTab, css, wait }
 import ../helpers {
-  Ear, degrees, heard_from, open_compose, open_page, pause, row_of, row_title, settle, text_of,
-  tune_of,
+  Ear, degrees, go_to, heard_from, open_compose, open_page, pause, row_of, row_title, settle,
+  text_of, tune_of,
 }
 import ../sound/speaker { Speaker }
 
@@ -19,8 +19,7 @@ test "the row has the ring's notes, with the beads' dots and colors" {
     expect tab.count(css(".notes li:nth-child({beat + 1})[style*='--hue: {hue};']")) == 1
   }
 
-  tab.press("1")
-  settle()
+  go_to(tab, :gong)
   expect row_title(tab) == "Gong, beats 1 to 4" and row_of(tab) == "6L 3 6 2"
   expect tab.is_disabled("Earlier") and tab.is_disabled("Later")
 }
@@ -28,17 +27,16 @@ test "the row has the ring's notes, with the beads' dots and colors" {
 test "opening the tab or changing ring finds the needle, and otherwise the row stays put" {
   set_time_limit(2m)
   tab = open_page()
-  tab.press("4")
+  go_to(tab, :saron)
   tab.press("left")
-  settle()
   tab.click("Compose")
   expect row_title(tab) == "Saron, beats 17 to 32" and beat_at_needle(tab) == "32"
   tab.click("Later")
   tab.type("Depth", "3400")
-  wait(1s)
+  settle()
   expect row_title(tab) == "Saron, beats 1 to 16" and beat_at_needle(tab) == ""
   tab.type("Depth", "3600")
-  wait(1s)
+  settle()
   expect row_title(tab) == "Bonang, beats 49 to 64" and beat_at_needle(tab) == "63"
   tab.click("Earlier")
   expect row_title(tab) == "Bonang, beats 33 to 48"
@@ -51,8 +49,7 @@ test "opening the tab or changing ring finds the needle, and otherwise the row s
 test "Earlier pages round the cycle, and Play from here begins with the row's first beat" {
   set_time_limit(2m)
   tab = open_compose()
-  tab.click("Saron, 32 beats")
-  settle()
+  go_to(tab, :saron)
   tab.click("Earlier")
   expect text_of(tab, ".beat, #row-title") == "Beat 1 of 32 | Saron, beats 17 to 32"
   tab.click("Play from here")

@@ -1,5 +1,5 @@
 import test_tabs { css, wait }
-import ../helpers { Ear, degrees, open_page, open_page_having_caught, text_of, tune_of }
+import ../helpers { Ear, degrees, go_to, open_page, open_page_having_caught, text_of, tune_of }
 import ../sound/speaker { Speaker }
 
 with test_tabs, Speaker = Ear {}
@@ -38,8 +38,7 @@ test "a preview plays the tune alone while the piece waits, and another cuts it 
 
 test "a visit goes to the motif's ring and plays all of it, even from the far end" {
   tab = open_page_having_caught(`"frog"`)
-  tab.click("Gong, 4 beats")
-  wait(3s)
+  go_to(tab, :gong)
   tab.click("Visit The frog")
   wait(5s)
   expect text_of(tab, ".ring") == "Bonang" and tune_of(Speaker.heard, :flute) == frog

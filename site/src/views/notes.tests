@@ -1,7 +1,7 @@
 import test_tabs { css, wait }
 import ../helpers {
   Ear, degrees, go_to, heard_from, marked, open_compose, open_on_touch_screen, press_note, row_of,
-  row_title, settle, text_of, tune_of,
+  row_title, text_of, tune_of,
 }
 import ../sound/speaker { Speaker }
 
@@ -68,7 +68,8 @@ test "the reply goes as soon as she leaves its row or its ring, and doesn't come
     expect row_title(tab) == "Gambang, beats 1 to 16" and text_of(tab, ".refusal") == ""
   }
 
-  // Neither the music nor a zoom within the ring takes it away.
+  // Neither the music nor a zoom within the ring takes it away. These zooms aren't left to settle,
+  // or its four seconds would be up anyway.
   press_note(tab, 1)
   tab.click("Play")
   tab.type("Depth", "6700")
@@ -127,8 +128,7 @@ test "as it plays, a change reaches the beats that aren't cued yet, and none is 
 test "a cued beat keeps its old note in every ring and the flute" {
   set_time_limit(2m)
   tab = open_compose()
-  tab.press("6")
-  settle()
+  go_to(tab, :gender)
   tab.click("Later")
   tab.click("Play")
   wait(4450ms)

@@ -1,7 +1,7 @@
 import test_tabs { BrowserTab, TestColor, css, wait }
 import ../helpers {
-  Ear, open_compose, open_page, open_page_having_caught, open_page_with_piece, pause, press_note,
-  settle,
+  Ear, go_to, open_compose, open_page, open_page_having_caught, open_page_with_piece, pause,
+  press_note,
 }
 import ../sound/speaker { Speaker }
 
@@ -84,8 +84,7 @@ test "a note two octaves from the middle has two dots" {
 
   tab = open_page_with_piece(record)
   tab.resize(1280, 1000, pixel_ratio: 2.0)
-  tab.press("8")
-  settle()
+  go_to(tab, :gambang)
   tab.click("Play")
   wait(50ms)
   pause(tab)
@@ -116,7 +115,7 @@ test "fireflies hover over a hidden motif, and a thread takes their place once i
   set_time_limit(2m)
   is_caught = each(false, true)
   tab = open_page_having_caught(if is_caught { `"stairs"` } else { "" })
-  settle()
+  wait(1s)
   expect has_fireflies(tab, 146) == not is_caught
   expect is_firefly_colored(color_at(tab, 146.0, 0.0)) == is_caught
 }
