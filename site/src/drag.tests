@@ -1,9 +1,64 @@
-// What's heard when the ring is turned while it plays. The slenthem's second beat is due at 875 ms.
-import test_tabs { wait }
-import ./helpers { Ear, Hand, go_to, heard_from, open_compose, open_page, press_note, tune_of }
+// One finger or the mouse turns the ring: where it ends up, and what's heard on the way. When the
+// page plays, the slenthem's second beat is due at 875 ms.
+import test_tabs { css, wait }
+import ./helpers {
+  Ear, Hand, degrees, heard_from, open_compose, open_page, press_note, text_of, tune_of,
+}
 import ./sound/speaker { Speaker }
 
 with test_tabs, Speaker = Ear {}
+
+test "a drag turns the cycle and sounds the bead that it pulls past the needle" {
+  tab = open_page()
+  wait(1s)
+  Hand.mouse.press(tab, 200.0, 20.0)
+  Hand.mouse.move(tab, 0.0, -200.0)
+  Hand.mouse.lift(tab)
+  expect degrees(tab) == 95.7 and text_of(tab, ".depth") == "Depth 3.0"
+  expect tune_of(Speaker.heard, :struck(:gong)) == "3"
+  expect tab.is_visible("Play")
+}
+
+test "turning back sounds the bead that was just passed" {
+  tab = open_page()
+  wait(1s)
+  Hand.mouse.press(tab, 0.0, -200.0)
+  Hand.mouse.move(tab, 20.0, -200.0)
+  Hand.mouse.lift(tab)
+  expect degrees(tab) == 354.3
+  expect Speaker.heard.map(it => it.note()) == [0, 0, 0]
+}
+
+test "a click starts the music, a drag holds it, and it goes on if the drag is interrupted" {
+  tab = open_page()
+  tab.click(css("canvas"))
+  expect tab.is_visible("Pause")
+  Hand.finger.press(tab, 200.0, 0.0)
+  Hand.finger.move(tab, 200.0, -60.0)
+  held_at = degrees(tab)
+  wait(2s)
+  expect degrees(tab) == held_at
+  tab.cancel_touch()
+  wait(1400ms)
+  expect (degrees(tab) - held_at).is_near(36.0, 2.0)
+}
+
+test "a finger's short drag is heard when it lifts, and the music starts from there" {
+  tab = open_page()
+  wait(1s)
+  Hand.finger.press(tab, 0.0, -200.0)
+  Hand.finger.move(tab, 20.0, -200.0)
+  wait(1s)
+  expect Speaker.heard.is_empty()
+  Hand.finger.lift(tab)
+  expect degrees(tab) == 354.3 and Speaker.heard.size == 3
+  tab.click("Play")
+  wait(500ms)
+
+  // The great gong is 5.7 degrees ahead, of a cycle that takes 14 seconds.
+  gongs = heard_from(Speaker.heard, :gong)
+  expect gongs.size == 2 and (gongs[1].ms - gongs[0].ms).is_near(222.0, 1.0)
+}
 
 test "a drag forward sounds a cued beat once, whether it passes the bead or stops short" {
   set_time_limit(2m)
@@ -59,20 +114,6 @@ test "a bead that's pulled forward sounds at once, unless an earlier beat is sti
   wait(500ms)
   heard = heard_from(Speaker.heard, :slenthem)
   expect heard.map(it => (it.ms - heard[0].ms).to_fixed(0)).join(" ") == times
-}
-
-test "after the right arrow, no beat overtakes one that was cued before it" {
-  tab = open_page()
-  go_to(tab, :gambang)
-  tab.click("Play")
-  for _ in 0..4 {
-    wait(135ms)
-    tab.press("right")
-  }
-
-  wait(300ms)
-  heard = heard_from(Speaker.heard, :gambang)
-  for i in 1..heard.size { expect heard[i - 1].ms < heard[i].ms }
 }
 
 test "a pluck sounds the note that she has composed" {

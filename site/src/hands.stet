@@ -1,5 +1,5 @@
 // What the pointer and the wheel do to the picture. A drag turns it, and a pinch or the wheel
-// zooms.
+// zooms. Each has its own tests, in tap.tests, drag.tests, pinch.tests and zoom.tests.
 import browser
 import extra/gestures { Motion, Pointers }
 import ./clock { clock_ms }
@@ -165,6 +165,10 @@ pub fn wheel(event: PointerEvent) {
 fn rings_for_wheel(event: PointerEvent) -> F64 {
   if event.ctrl { rings_for_pinch(gestures.wheel(event)) } else { -event.dy / scroll_per_ring }
 }
+
+// A pinch on a trackpad zooms as far as the same pinch on a screen. A page test's wheel leaves out
+// any key that's held, so this makes its own event.
+expect rings_for_wheel(PointerEvent { dy: -26.5, ctrl: true }).is_near(0.5, 0.01)
 
 fn rings_for_pinch(motion: Motion) -> F64 { motion.scale.ln() / growth_per_ring.ln() }
 

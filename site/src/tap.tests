@@ -1,4 +1,4 @@
-// What counts as a tap, and what a tap does.
+// What counts as a tap and what as a drag, and what a tap does.
 import math { tau }
 import random
 import test_tabs { BrowserTab, wait }

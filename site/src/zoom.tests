@@ -1,6 +1,7 @@
-// Every way of zooming, tried from the middle of the cycle. Add any new one to `Way`.
+// Every way of zooming, tried from the middle of the cycle, and then the wheel by itself. Add any
+// new way to `Way`. Telling a pinch from a drag is in pinch.tests.
 import test_tabs { BrowserTab, css, wait }
-import ./helpers { Ear, Hand, degrees, go_to, heard_from, open_page, pause, text_of }
+import ./helpers { Ear, Hand, degrees, go_to, heard_from, open_page, pause, settle, text_of }
 import ./rules/score { score }
 import ./sound/speaker { Speaker }
 
@@ -81,38 +82,6 @@ test "while it's paused, no way of zooming moves the place or makes a sound" {
   }
 }
 
-type Landing = first | second | after_a_slip
-
-fn touch_elsewhere(tab: BrowserTab, selector: Str) {
-  Hand.second_finger.press_on(tab, selector, 100.0, 3.0)
-}
-
-test "two fingers never turn the ring, wherever the other lands and however they leave" {
-  set_time_limit(3m)
-  tab = open_page()
-  wait(1s)
-  for selector in ["canvas", ".transport", "aside"] {
-    for landing in Landing.all {
-      for is_interrupted in [false, true] {
-        if landing == :first { touch_elsewhere(tab, selector) }
-        Hand.finger.press(tab, 100.0, 100.0)
-        if landing == :after_a_slip { Hand.finger.move(tab, 120.0, 80.0) }
-        if landing != :first { touch_elsewhere(tab, selector) }
-        Hand.finger.move(tab, 200.0, -50.0)
-        wait(300ms)
-        if is_interrupted {
-          tab.cancel_touch()
-        } else {
-          Hand.second_finger.lift(tab)
-          Hand.finger.lift(tab)
-        }
-
-        expect (selector, landing, degrees(tab), Speaker.heard.size) == (selector, landing, 0.0, 0)
-      }
-    }
-  }
-}
-
 test "while it plays, no way of zooming makes the hand jump, or loses or repeats a note" {
   set_time_limit(3m)
   tab = open_playing()
@@ -131,4 +100,26 @@ test "while it plays, no way of zooming makes the hand jump, or loses or repeats
 
   // Its beat lasts from 281 ms to 563 at these depths.
   for i in 1..heard.size { expect 280.0 < heard[i].ms - heard[i - 1].ms < 564.0 }
+}
+
+test "the wheel zooms in and out, and leaves the place alone" {
+  set_time_limit(2m)
+  tab = open_page()
+  for _ in 0..10 { tab.scroll_by(css("canvas"), 0.0, -40.0) }
+  expect text_of(tab, ".depth") == "Depth 4.0"
+  for _ in 0..20 { tab.scroll_by(css("canvas"), 0.0, -300.0) }
+  settle()
+  expect text_of(tab, ".depth") == "Depth 8.0" and degrees(tab) == 0.0
+  for _ in 0..20 { tab.scroll_by(css("canvas"), 0.0, 300.0) }
+  settle()
+  expect text_of(tab, ".depth") == "Depth 1.0" and degrees(tab) == 0.0
+}
+
+test "after the wheel stops a hair short of a ring, the zoom button still goes a whole ring" {
+  tab = open_page()
+  (wheel, button, depth) = each((3.0, "Zoom in", "4.0"), (-3.0, "Zoom out", "2.0"))
+  tab.scroll_by(css("canvas"), 0.0, wheel)
+  expect text_of(tab, ".depth") == "Depth 3.0"
+  tab.click(button)
+  expect text_of(tab, ".depth") == "Depth {depth}"
 }

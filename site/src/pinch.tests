@@ -1,46 +1,9 @@
-import test_tabs { css, wait }
+// Two fingers at once: what counts as a pinch, and what becomes of the first finger's slip.
+import test_tabs { BrowserTab, wait }
 import ./helpers { Ear, Hand, degrees, heard_from, open_page, settle, text_of, tune_of }
 import ./sound/speaker { Speaker }
 
 with test_tabs, Speaker = Ear {}
-
-test "the wheel zooms in and out, and leaves the place alone" {
-  set_time_limit(2m)
-  tab = open_page()
-  for _ in 0..10 { tab.scroll_by(css("canvas"), 0.0, -40.0) }
-  expect text_of(tab, ".depth") == "Depth 4.0"
-  for _ in 0..20 { tab.scroll_by(css("canvas"), 0.0, -300.0) }
-  settle()
-  expect text_of(tab, ".depth") == "Depth 8.0" and degrees(tab) == 0.0
-  for _ in 0..20 { tab.scroll_by(css("canvas"), 0.0, 300.0) }
-  settle()
-  expect text_of(tab, ".depth") == "Depth 1.0" and degrees(tab) == 0.0
-}
-
-test "a drag turns the cycle and sounds the bead that it pulls past the needle" {
-  tab = open_page()
-  wait(1s)
-  Hand.mouse.press(tab, 200.0, 20.0)
-  Hand.mouse.move(tab, 0.0, -200.0)
-  Hand.mouse.lift(tab)
-  expect degrees(tab) == 95.7 and text_of(tab, ".depth") == "Depth 3.0"
-  expect tune_of(Speaker.heard, :struck(:gong)) == "3"
-  expect tab.is_visible("Play")
-}
-
-test "a click starts the music, a drag holds it, and it goes on if the drag is interrupted" {
-  tab = open_page()
-  tab.click(css("canvas"))
-  expect tab.is_visible("Pause")
-  Hand.finger.press(tab, 200.0, 0.0)
-  Hand.finger.move(tab, 200.0, -60.0)
-  held_at = degrees(tab)
-  wait(2s)
-  expect degrees(tab) == held_at
-  tab.cancel_touch()
-  wait(1400ms)
-  expect (degrees(tab) - held_at).is_near(36.0, 2.0)
-}
 
 test "a pinch keeps the place, though one finger slips before it and one after" {
   tab = open_page()
@@ -136,43 +99,34 @@ test "a finger's drag goes on while another finger presses a control" {
   expect degrees(tab) == 185.7
 }
 
-test "a finger's short drag is heard when it lifts, and the music starts from there" {
-  tab = open_page()
-  wait(1s)
-  Hand.finger.press(tab, 0.0, -200.0)
-  Hand.finger.move(tab, 20.0, -200.0)
-  wait(1s)
-  expect Speaker.heard.is_empty()
-  Hand.finger.lift(tab)
-  expect degrees(tab) == 354.3 and Speaker.heard.size == 3
-  tab.click("Play")
-  wait(500ms)
+type Landing = first | second | after_a_slip
 
-  // The great gong is 5.7 degrees ahead, of a cycle that takes 14 seconds.
-  gongs = heard_from(Speaker.heard, :gong)
-  expect gongs.size == 2 and (gongs[1].ms - gongs[0].ms).is_near(222.0, 1.0)
+fn touch_elsewhere(tab: BrowserTab, selector: Str) {
+  Hand.second_finger.press_on(tab, selector, 100.0, 3.0)
 }
 
-test "after the wheel stops a hair short of a ring, the zoom button still goes a whole ring" {
-  tab = open_page()
-  (wheel, button, depth) = each((3.0, "Zoom in", "4.0"), (-3.0, "Zoom out", "2.0"))
-  tab.scroll_by(css("canvas"), 0.0, wheel)
-  expect text_of(tab, ".depth") == "Depth 3.0"
-  tab.click(button)
-  expect text_of(tab, ".depth") == "Depth {depth}"
-}
-
-// A page test's wheel leaves out any key that's held, so this makes its own event.
-test "a pinch on a trackpad zooms as far as the same pinch on a screen" {
-  expect rings_for_wheel(PointerEvent { dy: -26.5, ctrl: true }).is_near(0.5, 0.01)
-}
-
-test "turning back sounds the bead that was just passed" {
+test "two fingers never turn the ring, wherever the other lands and however they leave" {
+  set_time_limit(3m)
   tab = open_page()
   wait(1s)
-  Hand.mouse.press(tab, 0.0, -200.0)
-  Hand.mouse.move(tab, 20.0, -200.0)
-  Hand.mouse.lift(tab)
-  expect degrees(tab) == 354.3
-  expect Speaker.heard.map(it => it.note()) == [0, 0, 0]
+  for selector in ["canvas", ".transport", "aside"] {
+    for landing in Landing.all {
+      for is_interrupted in [false, true] {
+        if landing == :first { touch_elsewhere(tab, selector) }
+        Hand.finger.press(tab, 100.0, 100.0)
+        if landing == :after_a_slip { Hand.finger.move(tab, 120.0, 80.0) }
+        if landing != :first { touch_elsewhere(tab, selector) }
+        Hand.finger.move(tab, 200.0, -50.0)
+        wait(300ms)
+        if is_interrupted {
+          tab.cancel_touch()
+        } else {
+          Hand.second_finger.lift(tab)
+          Hand.finger.lift(tab)
+        }
+
+        expect (selector, landing, degrees(tab), Speaker.heard.size) == (selector, landing, 0.0, 0)
+      }
+    }
+  }
 }
