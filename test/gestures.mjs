@@ -2,6 +2,7 @@
 // The gestures that a page test can't make, or can't hear the whole of.
 import assert from "node:assert/strict";
 import { test } from "node:test";
+import { desktop, wait } from "./support/input.mjs";
 import { site } from "./support/site.mjs";
 import { assertNear, beatsOf, noteOf, strokesOf } from "./support/strokes.mjs";
 
@@ -42,6 +43,36 @@ test("a press that's first seen to stray as it lifts is no tap", async () => {
   });
 
   assert.equal(hand, "rotate(45.0)");
+});
+
+test("the mouse's right and middle buttons neither tap nor drag", async () => {
+  for (const [button, buttons] of [["right", 2], ["middle", 4]]) {
+    const seen = await site.withPage(desktop, async (page) => {
+      await wait(page, 1_000);
+      const { x, y } = await page.run(() => {
+        const box = document.querySelector("canvas").getBoundingClientRect();
+        return { x: box.width / 2, y: box.height / 2 };
+      });
+
+      // This is a click, and then a quarter turn.
+      for (const [type, across, down] of [
+        ["mousePressed", 0, -150], ["mouseReleased", 0, -150],
+        ["mousePressed", 0, -150], ["mouseMoved", -150, 0], ["mouseReleased", -150, 0],
+      ]) {
+        const held = type === "mouseReleased" ? 0 : buttons;
+        await page.send("Input.dispatchMouseEvent", { type, x: x + across, y: y + down, button, buttons: held });
+        await wait(page, 500);
+      }
+
+      return page.run(() => [
+        listener.strokes.length,
+        document.querySelector(".play").textContent,
+        document.querySelector(".hand").getAttribute("transform"),
+      ]);
+    });
+
+    assert.deepEqual(seen, [0, "Play", "rotate(0.0)"], `with the ${button} button`);
+  }
 });
 
 // No step passes two beads or comes quickly enough to skip one, so nothing at all should be missing.

@@ -1,5 +1,6 @@
 #!/usr/bin/env node
-// Leaves out the mouse's release, as a context menu may. A page test's mouse always reports it.
+// Leaves out the mouse's release, as a context menu or another window may. A page test's mouse
+// always reports it.
 import assert from "node:assert/strict";
 import { test } from "node:test";
 import { drawsFrom } from "./support/draws.mjs";
@@ -34,6 +35,7 @@ function withMouse(isPlaying, steps) {
       hover: (across, down) => send("mouseMoved", across, down, "none", 0),
       dragRight: (across, down) => send("mouseMoved", across, down, "right", 2),
       finger: (type, across) => page.run((type, across) => listener.point(type, "touch", across, -150), type, across),
+      blur: () => page.run(() => { dispatchEvent(new FocusEvent("blur")); }),
       wait: (ms) => wait(page, ms),
       read,
     });
@@ -41,6 +43,8 @@ function withMouse(isPlaying, steps) {
     return read();
   });
 }
+
+const degreesOf = (hand) => parseFloat(hand.slice("rotate(".length));
 
 test("after a press with no release, the mouse plucks nothing and the music keeps its time", async () => {
   const { strokes } = await withMouse(true, async (mouse) => {
@@ -79,7 +83,25 @@ test("a drag with no release keeps its turn, and the music goes on from there", 
   });
 
   // That's a quarter of the cycle by hand, and a quarter by playing.
-  assertNear(parseFloat(hand.slice("rotate(".length)), 180, 1, "the hand");
+  assertNear(degreesOf(hand), 180, 1, "the hand");
+});
+
+test("when the window loses the focus, a drag keeps its turn and is over", async () => {
+  for (const [isPlaying, label, degrees] of [[true, "Pause", 180], [false, "Play", 90]]) {
+    const { button, hand } = await withMouse(isPlaying, async (mouse) => {
+      await mouse.press(0, -150);
+      await mouse.drag(-150, 0);
+      await mouse.wait(500);
+      assert.equal((await mouse.read()).hand, "rotate(90.0)", "the music didn't wait");
+      await mouse.blur();
+      await mouse.drag(0, 150);
+      await mouse.wait(3_520);
+      await mouse.release(0, 150);
+    });
+
+    assert.equal(button, label);
+    assertNear(degreesOf(hand), degrees, isPlaying ? 1 : 0, "the hand");
+  }
 });
 
 // The model is a page that does get the release. A press that never became a drag is left out of

@@ -60,6 +60,29 @@ test "a finger's short drag is heard when it lifts, and the music starts from th
   expect gongs.size == 2 and (gongs[1].ms - gongs[0].ms).is_near(222.0, 1.0)
 }
 
+test "a slow half turn plucks every bead, and a quick one plucks none within 70 ms of the last" {
+  set_time_limit(2m)
+  (step, plucks) = each((120ms, 8), (20ms, 2))
+  tab = open_page()
+  tab.click("Play")
+  wait(300ms)
+  tab.click("Pause")
+  wait(1s)
+  Speaker.heard = []
+  Hand.mouse.press(tab, 0.0, -150.0)
+  for move in 1..=8 {
+    angle = (22.5 * F64(move)).to_radians()
+    Hand.mouse.move(tab, -150.0 * angle.sin(), -150.0 * angle.cos())
+    wait(step)
+  }
+
+  Hand.mouse.lift(tab)
+  heard = heard_from(Speaker.heard, :slenthem)
+  expect heard.size == plucks
+  for i in 1..heard.size { expect heard[i].ms - heard[i - 1].ms >= 70.0 }
+  expect tab.is_visible("Play") and text_of(tab, ".beat") == "Beat 9 of 16"
+}
+
 test "a drag forward sounds a cued beat once, whether it passes the bead or stops short" {
   set_time_limit(2m)
   hand = each(Hand.mouse, Hand.finger)

@@ -62,6 +62,28 @@ test "Undo brings a name back, though its depth has been bookmarked again meanwh
   expect tab.value("Name for depth 3.0") == "Home" and tab.is_visible("Bookmarks 1")
 }
 
+test "only the latest removal has a notice, and can be undone" {
+  set_time_limit(2m)
+  tab = open_page()
+  for key in ["b", "8", "b"] { tab.press(key) }
+  for name in ["Bookmarks 2", "Remove depth 3.0"] { tab.click(name) }
+  wait(1s)
+  tab.click("Remove depth 8.0")
+  wait(1s)
+  expect tab.is_visible("Removed “Gambang”") and not tab.is_visible("Removed “Slenthem”")
+  tab.click("Undo")
+  expect text_of(tab, ".go") == "8.0"
+}
+
+test "a removal's notice lasts for ten seconds" {
+  tab = open_page()
+  for _ in 0..2 { tab.press("b") }
+  wait(9s)
+  expect tab.is_visible("Removed “Slenthem”")
+  wait(2s)
+  expect not tab.is_visible("Removed “Slenthem”") and tab.is_visible("Bookmarks 0")
+}
+
 test "two tabs add to the same bookmarks, and Undo in one keeps the other's" {
   (first, second) = (open_page(), open_page())
   bookmark(first, "1000")

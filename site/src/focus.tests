@@ -1,8 +1,9 @@
 // What happens once the control that has the focus is disabled or removed: where the focus goes,
 // and what a stray Space does.
-import test_tabs { BrowserTab, css, wait }
+import test_tabs { BrowserTab, css, role, wait }
 import ./helpers {
-  Ear, Hand, degrees, enabled, go_to, open_compose, open_on_touch_screen, open_page, text_of,
+  Ear, Hand, degrees, enabled, go_to, open_compose, open_on_touch_screen, open_page,
+  open_page_having_caught, text_of,
 }
 import ./sound/speaker { Speaker }
 
@@ -99,6 +100,34 @@ test "Space does nothing once a zoom has disabled the row's button that has the 
   expect_paused_until_p(tab)
   tab.press("tab")
   expect tab.is_focused(next)
+}
+
+test "a canceled dialog hands the focus back to its button, which takes Enter but not Space" {
+  set_time_limit(2m)
+  tab = open_page_having_caught(`"frog"`)
+  tab.press_in("Hide them all again", "space")
+  expect tab.is_visible(role(:button, "Hide them"))
+  if each(true, false) { tab.press("escape") } else { tab.click("Cancel") }
+  wait(1s)
+  expect tab.is_visible("Motifs 1/7") and tab.is_focused("Hide them all again")
+  press_space(tab, 1)
+  expect not tab.is_visible(role(:button, "Hide them"))
+  expect_paused_at_start(tab)
+  tab.press("enter")
+  expect tab.is_visible(role(:button, "Hide them"))
+}
+
+test "a second Space on Hide them does nothing, and Tab goes on to the first motif" {
+  set_time_limit(2m)
+  tab = open_page_having_caught(`"frog"`)
+  tab.press_in("Hide them all again", "enter")
+  tab.press_in("Hide them", "space")
+  wait(800ms)
+  tab.press("space")
+  expect tab.is_visible("Motifs 0/7")
+  expect_paused_at_start(tab)
+  tab.press("tab")
+  expect tab.is_focused("Hear motif 1")
 }
 
 test "Space plays again once she has moved the focus, by a key or by the pointer" {

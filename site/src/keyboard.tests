@@ -75,6 +75,17 @@ test "a control that has the focus keeps its own keys" {
   expect text_of(tab, ".depth") == "Depth 3.1" and degrees(tab) == 0.0
 }
 
+test "a slider keeps only its arrow keys" {
+  set_time_limit(2m)
+  tab = open_page()
+  tab.focus("Volume")
+  for key in ["8", "b", "left"] { tab.press(key) }
+  expect text_of(tab, ".depth") == "Depth 8.0" and tab.is_visible("Bookmarks 1")
+  expect tab.value("Volume") == "89" and tab.is_visible("Play") and degrees(tab) == 0.0
+  tab.press("space")
+  expect tab.is_visible("Pause")
+}
+
 test "she can compose by keys alone, and a note keeps the focus through a zoom" {
   set_time_limit(2m)
   tab = open_page()

@@ -1,5 +1,5 @@
 import test_tabs { wait }
-import ./helpers { Ear, open_page, tune_of }
+import ./helpers { Ear, open_page, open_page_having_caught, text_of, tune_of }
 
 with test_tabs, Speaker = Ear {}
 
@@ -25,4 +25,21 @@ test "the volume reaches the speaker, and both choices outlast a reload" {
   Speaker.volume = 1.0
   tab.reload()
   expect Speaker.volume == 0.25 and tab.attribute("Pélog", "aria-pressed") == "true"
+}
+
+test "a damaged record of the bookmarks or the settings starts afresh, and the others are kept" {
+  (key, damaged, bookmarks, tuning_name, percent) = each(
+    ("bookmarks", `{"all": [{"depth": 4000}, {"depth": 1000}]}`, 0, "Pélog", "25"),
+    ("bookmarks", `{"all": [{"depth": 1000}, {"depth": 1000}]}`, 0, "Pélog", "25"),
+    ("bookmarks", `{"all": [{"depth": 1000}, {"dep`, 0, "Pélog", "25"),
+    ("settings", `{"tuning": "pelog", "volume": 101}`, 2, "Sléndro", "90"),
+  )
+
+  tab = open_page_having_caught(`"frog"`)
+  tab.store(:local, "bookmarks", `{"all": [{"depth": 1000}, {"depth": 4000}]}`)
+  tab.store(:local, "settings", `{"tuning": "pelog", "volume": 25}`)
+  tab.store(:local, key, damaged, is_heard: false)
+  tab.reload()
+  expect text_of(tab, ".caught strong") == "The frog" and tab.is_visible("Bookmarks {bookmarks}")
+  expect tab.attribute(tuning_name, "aria-pressed") == "true" and tab.value("Volume") == percent
 }
