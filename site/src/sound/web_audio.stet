@@ -1,20 +1,16 @@
 // The real speaker, which plays through the browser's Web Audio.
 import browser
 import ../clock { clock_ms }
-import ../rules/ring { Ring }
 import ./audio_clock { AudioClock }
-import ./mix { Tone, seating }
-import ./samples { breath_of_flute, echo_of_hall, stroke_of }
+import ./hall { Hall }
+import ./mix { Tone }
 import ./smooth_clock { SmoothClock, longest_step_us, reading_gap_us }
 import ./speaker { Speaker }
-import ./voices { voice_of }
 
 // An ordinary buffer's step is less than this.
 const large_step_us = 30_000
 
 data Beat { tones: List<Tone>, due_us: Int, gap_us: Int }
-data Instrument { sample: AudioBuffer, seat: AudioNode }
-data Hall { context: AudioContext, struck: List<Instrument>, flute: Instrument, volume: GainNode }
 
 var hall: Hall? = none
 
@@ -49,8 +45,8 @@ pub WebAudio is Speaker {
 
 fn open_hall() -> Bool {
   if @hall is none and window.supports("AudioContext") {
-    room = build_hall(AudioContext())
-    @smooth_clock = SmoothClock(clock_ms() * 1000, time_us(room.context))
+    room = Hall(AudioContext(), @master_gain)
+    @smooth_clock = SmoothClock(clock_ms() * 1000, room.time_us())
     @hall = room
   }
 
@@ -61,11 +57,11 @@ fn open_hall() -> Bool {
 
 fn strike_all(tones: [Tone], now_us: Int, due_us: Int, gap_us: Int) {
   // A beat that has been given a start is struck whole, and one that hasn't is left out whole.
-  claim before strike_together(_, struck, at_us) {
+  claim before Hall.strike_together(_, struck, at_us) {
     identical(struck, tones) and AudioClock.start_for returned some(at_us)
   }
 
-  claim after AudioClock.start_for(_, _, _, _, _) returned some(_) { strike_together called }
+  claim after AudioClock.start_for(_, _, _, _, _) returned some(_) { Hall.strike_together called }
 
   room = @hall else return
 
@@ -82,10 +78,8 @@ fn strike_all(tones: [Tone], now_us: Int, due_us: Int, gap_us: Int) {
 
   @left_out.clear()
   @has_another_chance = false
-  strike_together(room, tones, start_us)
+  room.strike_together(tones, start_us)
 }
-
-fn time_us(context: AudioContext) -> Int { (context.current_time * 1e6).round().to_int_clamped() }
 
 // The clock's steps can only be seen by reading it much more often than they come.
 task watch_for_steps {
@@ -98,10 +92,10 @@ task watch_for_steps {
 
 // Follows the audio clock's steps, and offers the left-out beats again if they have another chance.
 fn read_clock() {
-  context = @hall?.context else return
+  room = @hall else return
   now_us = clock_ms() * 1000
   known_step_us = @smooth_clock.step_us
-  @smooth_clock.read(now_us, time_us(context))
+  @smooth_clock.read(now_us, room.time_us())
   @audio_clock.improve_match(now_us, @smooth_clock.time_us)
   @left_out.retain(beat => now_us - beat.due_us <= longest_step_us)
   if @smooth_clock.step_us - known_step_us >= large_step_us {
@@ -132,20 +126,10 @@ fn running_time_us() -> Int? {
   if context.state == :running { @smooth_clock.time_us } else { none }
 }
 
-fn strike_together(room: Hall, tones: [Tone], start_us: Int) {
-  // Each tone is struck once, as it was given, and all at the one moment.
-  claim strike.calls.size == tones.size
-  claim before strike(_, tone, at_us) {
-    at_us == start_us and identical(tone, tones[strike.calls.size])
-  }
-
-  for tone in tones { strike(room, tone, start_us) }
-}
-
 fn fade_to(volume: F64) {
   @master_gain = volume * volume
   room = @hall else return
-  room.volume.gain.set_target_at_time(@master_gain, room.context.current_time, 0.02)
+  room.fade_to(@master_gain)
 }
 
 // If the browser refuses, the next press of Play asks again.
@@ -157,53 +141,4 @@ action resume(context: AudioContext) {
   await context.resume() catch _ {}
   @is_starting = false
   @early_beats = 0
-}
-
-// The instruments are heard directly and as an echo. A limiter keeps the great gong, with every
-// ring on top of it, from clipping.
-fn build_hall(context: AudioContext) -> Hall {
-  floor = GainNode(context, gain: 0.8)
-  echo = ConvolverNode(context, buffer: buffer_of(context, [
-    echo_of_hall(1, context.sample_rate),
-    echo_of_hall(2, context.sample_rate),
-  ]))
-
-  limiter = DynamicsCompressorNode(context, threshold: -9, knee: 6, ratio: 12, attack: 0.002)
-  volume = GainNode(context, gain: @master_gain)
-  floor.connect(limiter)
-  floor.connect(echo).connect(GainNode(context, gain: 0.5)).connect(limiter)
-  limiter.connect(volume).connect(context.destination)
-
-  var struck = List<Instrument>()
-  for ring in Ring.all {
-    wave = stroke_of(voice_of(ring), context.sample_rate)
-    struck.push(instrument_on(floor, wave, seating(ring).1))
-  }
-
-  flute = instrument_on(floor, breath_of_flute(context.sample_rate), 0.0)
-  Hall { context, struck, flute, volume }
-}
-
-fn instrument_on(floor: AudioNode, wave: List<F32>, pan: F64) -> Instrument {
-  seat = StereoPannerNode(floor.context, pan: pan)
-  seat.connect(floor)
-  Instrument { sample: buffer_of(floor.context, [wave]), seat }
-}
-
-fn buffer_of(context: BaseAudioContext, channels: [List<F32>]) -> AudioBuffer {
-  buffer = context.create_buffer(channels.size, channels[0].size, context.sample_rate)
-  for number, samples in channels { buffer.copy_to_channel(samples, number) }
-  buffer
-}
-
-fn strike(room: Hall, tone: Tone, start_us: Int) {
-  start = F64(start_us) / 1e6
-  instrument = if tone.part is :struck(ring) { room.struck[Int(ring)] } else { room.flute }
-  source = AudioBufferSourceNode(room.context, buffer: instrument.sample, playback_rate: tone.ratio)
-  damper = GainNode(room.context, gain: tone.loudness)
-  damping = tone.seconds / 8.0
-  damper.gain.set_target_at_time(0, start + tone.seconds, damping)
-  source.connect(damper).connect(instrument.seat)
-  source.start(start)
-  source.stop(start + tone.seconds + 8.0 * damping)
 }
