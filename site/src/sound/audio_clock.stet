@@ -29,8 +29,18 @@ pub type AudioClock {
 
 pub fn AudioClock.new() -> AudioClock { AudioClock {} }
 
-// A clock that has lost time, and still says this at the next beat, is standing still.
-pub fn AudioClock.set_reading(edit self, audio_us: Int?) { @reading_us = audio_us }
+// A clock that has lost time, and still says `reading_us` at the next beat, is standing still, and
+// that beat is left out. Each beat leaves its own reading, and these three change it in between.
+
+// The clock has been seen to stand at this time, so even the next beat is kept from it.
+pub fn AudioClock.note_standing(edit self, audio_us: Int) { @reading_us = audio_us }
+
+// A large buffer may still be filling, so this reading is no proof that time was lost. A beat that
+// finds the clock behind waits for the next reading, and doesn't take it for a stall.
+pub fn AudioClock.note_filling(edit self, audio_us: Int) { @reading_us = audio_us }
+
+// A suspended clock stands still too, but the beats that it's given as it starts are to be heard.
+pub fn AudioClock.note_suspended(edit self) { @reading_us = none }
 
 pub fn AudioClock.improve_match(edit self, now_us: Int, audio_now_us: Int) {
   claim identical(self, AudioClock { ..old self, lead_us: @lead_us })
