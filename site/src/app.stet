@@ -46,7 +46,10 @@ view Page() {
       focus.watch()
     }
     on.keydown={keyboard.press(event)}
-    on.pointerdown={hands.press_anywhere(event)}
+    on.pointerdown={
+      hands.notice_second_finger(event)
+      hands.note_press_elsewhere(event)
+    }
   >
     <div class="scene">
       <Stage/>

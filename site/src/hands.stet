@@ -28,14 +28,18 @@ const longest_slip_pixels = 48.0
 const double_tap_ms = 1_000
 const double_tap_pixels = 24.0
 
-// A slip remembers how far the finger has gone. A pinch lasts until every finger has lifted.
-type Gesture = resting | slipping(across: F64, down: F64) | dragging | pinching
+// The first three after `resting` are taps so far, and the player isn't told of them.
+type Gesture =
+  | resting
+  | still(landing: Point)
+  | shaky(landing: Point, is_finger: Bool)  // It has moved, but not far from where it landed.
+  | still_beside_finger  // A second finger is off the picture, so any move makes this a pinch.
+  | slipping(across: F64, down: F64)  // A finger has gone this far, and may yet begin a pinch.
+  | dragging
+  | pinching  // This lasts until every finger has lifted.
 
 var pointers = Pointers()
 var gesture = Gesture.resting
-
-// Where the press landed, while it may still be a tap. Until then, the player isn't told of it.
-var landing: Point? = none
 
 // Where in the window the latest press off the picture was, and when.
 var last_elsewhere: (Point, Int)? = none
@@ -45,17 +49,26 @@ pub fn press(event: PointerEvent) {
 
   if event.button != 0 { return }
   @pointers.press(event)
-  @landing = Point { x: event.x, y: event.y }
-  if @pointers.count() >= 2 { start_pinch() }
+  if @pointers.count() >= 2 {
+    start_pinch()
+  } else {
+    @gesture = :still(Point { x: event.x, y: event.y })
+  }
 }
 
 // One finger of a pinch may miss the picture. That pinch can't zoom, but it mustn't turn the ring.
-pub fn press_anywhere(event: PointerEvent) {
+// So this hears every press on the page, after the picture has.
+pub fn notice_second_finger(event: PointerEvent) {
   claim never uses Playhead.turn_by
 
-  if @pointers.count() > 0 and @gesture != :dragging and is_second_finger(event) { start_pinch() }
-  if @pointers.count() == 0 {
-    @last_elsewhere = (Point { x: event.client_x, y: event.client_y }, clock_ms())
+  if not is_second_finger(event) { return }
+  match @gesture {
+    :still(_) | :still_beside_finger => {
+      player.let_go()
+      @gesture = :still_beside_finger
+    }
+    :shaky(_, true) | :slipping(_, _) | :pinching => start_pinch()
+    :resting | :shaky(_, false) | :dragging => {}
   }
 }
 
@@ -67,32 +80,38 @@ fn is_second_finger(event: PointerEvent) -> Bool {
 fn start_pinch() {
   player.let_go()
   @gesture = :pinching
-  @landing = none
 }
 
 pub fn move(event: PointerEvent) {
-  var motion = @pointers.move(event) else return
-  if @gesture == :resting {
-    @gesture = if event.touch { :slipping(0.0, 0.0) } else { :dragging }
-  }
-
-  if @landing is some(landing) {
-    motion = Motion { ..motion, dx: motion.x - landing.x, dy: motion.y - landing.y }
-    if motion.dx.hypot(motion.dy) <= longest_tap_pixels { return }
-    @landing = none
-    player.hold()
-  }
-
+  motion = @pointers.move(event) else return
   match @gesture {
     :resting => {}
+    :still(landing) | :shaky(landing, _) => move_from(landing, motion, event)
     :slipping(across, down) => slip(across + motion.dx, down + motion.dy, turn_for(motion, event))
     :dragging => drag(turn_for(motion, event))
-    :pinching => zoom_by(rings_for_pinch(motion))
+    :still_beside_finger | :pinching => {
+      @gesture = :pinching
+      zoom_by(rings_for_pinch(motion))
+    }
   }
 }
 
+// A tap that strays too far is a drag, and the ring follows it from where it landed.
+fn move_from(landing: Point, latest: Motion, event: PointerEvent) {
+  motion = Motion { ..latest, dx: latest.x - landing.x, dy: latest.y - landing.y }
+  if motion.dx.hypot(motion.dy) <= longest_tap_pixels {
+    @gesture = :shaky(landing, event.touch)
+    return
+  }
+
+  player.hold()
+  distance = turn_for(motion, event)
+  if event.touch { slip(motion.dx, motion.dy, distance) } else { drag(distance) }
+}
+
+// The wait for a second finger counts from the first one's first move.
 task notice_drag {
-  run while @gesture is :slipping(_, _)
+  run while @gesture is :shaky(_, true) | :slipping(_, _)
 
   await sleep(second_finger_wait)
   await until @gesture is :slipping(across, down) and across.hypot(down) > longest_slip_pixels
@@ -110,21 +129,31 @@ fn keep_slip() {
   @gesture = :dragging
 }
 
-fn drag(distance: Int) { player.turn_by(distance) }
+// app.stet's claim names this as one of the few functions that may turn the ring. If it had to name
+// `move` instead, a pinch could turn the ring too.
+fn drag(distance: Int) {
+  @gesture = :dragging
+  player.turn_by(distance)
+}
 
 pub fn lift(event: PointerEvent) {
-  // The last of a press's movement may only be reported as it lifts.
-  if @landing is not none { move(event) }
-
-  // The library's own tap is a still one, which counts even if a finger rests off the picture.
-  is_tap = @pointers.lift(event) or @landing is not none
+  // A tap may only be seen to stray as it lifts.
+  if @gesture is :still(_) | :shaky(_, _) { move(event) }
+  @pointers.lift(event)
   if @pointers.count() > 0 { return }
-  if is_tap {
-    return if is_tap_too_many(event) { rest() } else { tap() }
-  }
-
+  if is_tap() and not is_tap_too_many(event) { return tap() }
   keep_slip()
   rest()
+}
+
+fn is_tap() -> Bool { @gesture is :still(_) | :shaky(_, _) | :still_beside_finger }
+
+// This hears every press on the page, after the picture has, to know a tap too many by.
+pub fn note_press_elsewhere(event: PointerEvent) {
+  claim never uses Playhead.turn_by
+
+  if @pointers.count() > 0 { return }
+  @last_elsewhere = (Point { x: event.client_x, y: event.client_y }, clock_ms())
 }
 
 fn is_tap_too_many(event: PointerEvent) -> Bool {
@@ -149,8 +178,44 @@ fn tap() {
 pub fn cancel(event: PointerEvent) {
   claim never uses Playhead.turn_by
 
-  @pointers.cancel(event)
+  abandon(:pointer(event.id))
+}
+
+pub fn watch_for_lost_release() {
+  claim never uses Playhead.turn_by
+  claim never uses player.play
+
+  // A context menu may swallow the mouse's release, so its press is over once it moves with the
+  // button up. That's heard anywhere on the page, and before the picture hears of the move.
+  document.on_pointermove(
+    event => if has_missed_release(event) { abandon(:pointer(event.pointer_id)) },
+    capture: true,
+  )
+
+  // A button that's let go in another window may never be reported.
+  window.on_blur(_ => abandon(:every_pointer))
+}
+
+fn has_missed_release(event: browser.PointerEvent) -> Bool {
+  event.pointer_type != "touch" and event.buttons & 1 == 0 and @pointers.count() > 0
+}
+
+type Lost = pointer(id: Int) | every_pointer
+
+// Every press that will never lift ends here. It isn't a tap, and what it has turned stays turned.
+fn abandon(lost: Lost) {
+  match lost {
+    :pointer(id) => @pointers.cancel(PointerEvent { id })
+    :every_pointer => @pointers = Pointers()
+  }
+
   if @pointers.count() == 0 { rest() }
+}
+
+// Ends the gesture, once no pointer is down. A slip that hasn't been kept springs back.
+fn rest() {
+  @gesture = :resting
+  player.let_go()
 }
 
 pub fn wheel(event: PointerEvent) {
@@ -171,36 +236,6 @@ fn rings_for_wheel(event: PointerEvent) -> F64 {
 expect rings_for_wheel(PointerEvent { dy: -26.5, ctrl: true }).is_near(0.5, 0.01)
 
 fn rings_for_pinch(motion: Motion) -> F64 { motion.scale.ln() / growth_per_ring.ln() }
-
-// A context menu may swallow the mouse's release, so its press is over once it moves with the
-// button up. That's heard anywhere on the page, and before the picture hears of the move.
-pub fn watch_for_lost_release() {
-  document.on_pointermove(event => end_if_up(event), capture: true)
-}
-
-fn end_if_up(event: browser.PointerEvent) {
-  claim never uses Playhead.turn_by
-  claim never uses player.play
-
-  is_up = event.pointer_type != "touch" and event.buttons & 1 == 0
-  if is_up and @pointers.count() > 0 { cancel(PointerEvent { id: event.pointer_id }) }
-}
-
-// A button that's let go in another window may never be reported.
-task rest_on_blur {
-  loop {
-    await Window.wait_for(["blur"])
-    rest()
-  }
-}
-
-// A slip that hasn't been kept springs back.
-fn rest() {
-  @pointers = Pointers()
-  @gesture = :resting
-  @landing = none
-  player.let_go()
-}
 
 // How far the cycle has to turn to follow the pointer.
 fn turn_for(motion: Motion, event: PointerEvent) -> Int {

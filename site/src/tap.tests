@@ -53,6 +53,17 @@ test "a click that slides 16 pixels starts the music, and one that goes further 
   expect Speaker.heard.map(it => it.note()) == [0, 0, 0]
 }
 
+test "with a second finger off the picture, a press is a tap only if it keeps still" {
+  (across, button) = each((0.0, "Pause"), (14.0, "Play"))
+  tab = open_page()
+  Hand.finger.press(tab, 0.0, -150.0)
+  Hand.second_finger.press_on(tab, ".transport", 300.0, 3.0)
+  Hand.finger.move(tab, across, -150.0)
+  Hand.finger.lift(tab)
+  Hand.second_finger.lift(tab)
+  expect tab.is_visible(button) and degrees(tab) == 0.0
+}
+
 // A point in any direction from the landing, and this many pixels from it.
 fn offset(edit rng: random.Rng, pixels: F64) -> (F64, F64) {
   angle = rng.float() * tau
