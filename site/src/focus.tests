@@ -83,6 +83,14 @@ test "a second Space on a bookmark's Remove does nothing, and Tab goes on to the
   expect tab.is_focused("Go to depth 8.0")
 }
 
+test "the list of bookmarks catches the focus when its only row goes" {
+  tab = open_page()
+  tab.press("b")
+  tab.click("Bookmarks 1")
+  tab.press_in("Remove depth 3.0", each("space", "b"))
+  expect tab.is_visible("Bookmarks 0") and tab.is_focused(css(".sheet ul"))
+}
+
 test "Space does nothing once a zoom has disabled the row's button that has the focus" {
   set_time_limit(2m)
   (name, next) = each(

@@ -37,9 +37,7 @@ live ring_keys: List<Command<Shortcut>> =
 var listener = Listener()
 
 pub fn press(event: KeyEvent) {
-  // A bookmark's name keeps every key, even if a toast handed it the focus.
-  if event.in_text_field { return }
-  if event.key == " " and focus.is_lost() { return event.prevent_default() }
+  if focus.is_stray_space(event) { return event.prevent_default() }
   shortcut = shortcut_for(event) else return
 
   // A held key would switch these on and off.
@@ -52,8 +50,10 @@ fn shortcut_for(event: KeyEvent) -> Shortcut? {
   @listener.press(event, @commands + @second_keys + @ring_keys)
 }
 
-// Space presses the button that has the focus, and the arrows work a slider or a row of tabs.
+// A bookmark's name keeps every key. Space presses the button that has the focus, and the arrows
+// work a slider or a row of tabs.
 fn belongs_to_control(event: KeyEvent) -> Bool {
+  if event.in_text_field { return true }
   match event.key {
     " " => not Window.find("button:focus", "").is_empty()
     "ArrowLeft" | "ArrowRight" => not Window.find("input:focus, [role=tab]:focus", "").is_empty()

@@ -1,6 +1,7 @@
 // The list of bookmarks, to go to, name or remove.
 import icons { Icon }
 import ../favorites
+import ../focus
 import ../picture/ink { hue_of }
 import ../player
 import ../rules/bookmarks { Bookmark, plain_name }
@@ -15,6 +16,9 @@ pub view BookmarkList() {
       "Press a depth to glide there, without losing your place in the cycle. Type to name it."
     }
   </p>
+
+  // With this tabindex, the list catches the focus of a row that goes and hands it to no neighbor.
+  // That's the only row, or one that's removed by the B key or in another tab.
   <ul tabindex="-1">
     for mark in favorites.bookmarks.all { <Row mark={mark}/> }
   </ul>
@@ -23,7 +27,11 @@ pub view BookmarkList() {
 view Row(mark: Bookmark) {
   depth = depth_text(mark.depth)
 
-  <li id="bookmark-{mark.depth}" tabindex="-1" style.--hue={hue_of(nearest_ring(mark.depth))}>
+  <li
+    id={focus.id_of(:bookmark(mark.depth))}
+    tabindex="-1"
+    style.--hue={hue_of(nearest_ring(mark.depth))}
+  >
     <button
       class="go"
       aria-label="Go to depth {depth}"
@@ -50,5 +58,5 @@ fn remove(mark: Bookmark) {
   favorites.remove(mark)
   marks = favorites.bookmarks.all
   neighbor = marks.first_where(it => it.depth > mark.depth) else marks.last() else return
-  Window.focus("bookmark-{neighbor.depth}")
+  focus.retreat_to(:bookmark(neighbor.depth))
 }

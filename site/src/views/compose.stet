@@ -1,6 +1,7 @@
 // The Compose tab, which has a row of the notes of the ring that the dial names.
 import icons { Icon }
 import ../composer
+import ../focus
 import ../player
 import ../rules/composition { Composition }
 import ../rules/depth { nearest_ring }
@@ -55,7 +56,13 @@ table Step | label: Str {
 }
 
 view History() {
-  <div class="buttons" id="history" role="group" aria-label="Your changes" tabindex="-1">
+  <div
+    class="buttons"
+    id={focus.id_of(:history)}
+    role="group"
+    aria-label="Your changes"
+    tabindex="-1"
+  >
     for step in Step.all {
       <button class="ghost" disabled={not is_possible(step)} on.click={take_step(step)}>
         {step.label}
@@ -79,6 +86,5 @@ fn take_step(step: Step) {
     :restore => composer.restore()
   }
 
-  // A button loses the focus once it's disabled, so Tab goes on to the others from their group.
-  if not is_possible(step) { Window.focus("history") }
+  if not is_possible(step) { focus.retreat_to(:history) }
 }

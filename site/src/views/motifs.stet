@@ -1,13 +1,14 @@
 // The list of motifs: a riddle for each that's hidden, and a way back to each that's caught.
 import icons { Icon }
 import widgets/dialog
+import ../focus
 import ../hunter
 import ../picture/ink { hue_of }
 import ../player
 import ../rules/motif { Motif, riddle, shape }
 
 pub view Motifs() {
-  <p class="lede" id="motifs-lede" tabindex="-1">
+  <p class="lede" id={focus.id_of(:motifs_lede)} tabindex="-1">
     if hunter.hunt.hidden().is_empty() {
       "You've caught them all. Go to the deepest ring, and the flute will sing every one in a single "
       "slow cycle."
@@ -32,7 +33,7 @@ action ask_to_start_over() {
   detail = "You'll have to catch each one afresh."
   if await dialog.confirm("Hide them all again?", detail: detail, accept: "Hide them") {
     hunter.start_over()
-    Window.focus("motifs-lede")
+    focus.retreat_to(:motifs_lede)
   }
 }
 
