@@ -32,9 +32,10 @@ body { margin: 0; background: var(--night); color: var(--ivory) }
 .scene > header { position: absolute; inset: 1.25rem auto auto 1.5rem; pointer-events: none }
 .scene > header p { max-width: 14rem; margin: 0.5rem 0 0; color: var(--faint); font-size: 0.875rem }
 
-/* Deep in, the arcs sweep through the title's corner, so it lies on a patch of night. */
+/* Past depth 4.0, the arcs sweep through the title's corner, so it lies on a patch of night. The
+   dial's text has a patch of its own, which starts half a ring sooner. */
 .scene > header { transition: background 0.4s, box-shadow 0.4s }
-.scene > header.deep { background: var(--night); box-shadow: 0 0 1.25rem 1.5rem var(--night) }
+.scene > header.past-saron { background: var(--night); box-shadow: 0 0 1.25rem 1.5rem var(--night) }
 
 h1 { margin: 0; font-size: 1.75rem; font-weight: 500; line-height: 1; color: var(--gold) }
 h1 i { font-weight: 400; color: var(--ivory) }

@@ -53,7 +53,7 @@ view Page() {
   >
     <div class="scene">
       <Stage/>
-      <header class.deep={player.playhead.depth > depth_of(:saron)}>
+      <header class.past-saron={player.playhead.depth > depth_of(:saron)}>
         <h1>"Circles " <i>"within the"</i> " Gong"</h1>
         <p>"Zoom in, and the music slows down and fills with finer patterns."</p>
       </header>

@@ -28,7 +28,7 @@ const longest_slip_pixels = 48.0
 const double_tap_ms = 1_000
 const double_tap_pixels = 24.0
 
-// The first three after `resting` are taps so far, and the player isn't told of them.
+// A press that's still or shaky is a tap so far, and doesn't hold the music.
 type Gesture =
   | resting
   | still(landing: Point)
@@ -202,7 +202,7 @@ fn has_missed_release(event: browser.PointerEvent) -> Bool {
 
 type Lost = pointer(id: Int) | every_pointer
 
-// Every press that will never lift ends here. It isn't a tap, and what it has turned stays turned.
+// Every press that will never lift ends here. It isn't a tap, and a drag keeps its turn.
 fn abandon(lost: Lost) {
   match lost {
     :pointer(id) => @pointers.cancel(PointerEvent { id })

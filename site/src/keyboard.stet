@@ -74,4 +74,6 @@ fn run(shortcut: Shortcut) {
   }
 }
 
+// app.stet's claims name this as the keyboard's only way to turn the ring, and say that just the
+// arrow keys lead here. If they had to name `run` instead, a zoom key could turn the ring too.
 fn turn(distance: Int) { player.turn_by(distance) }

@@ -19,6 +19,17 @@ const run_up_ticks = 16
 // Notes may be pressed this quickly, and the speaker shouldn't leave any out as too crowded.
 const press_gap_us = 40_000
 
+// A quick spin plucks beads no closer than this, or they'd blur into a clatter. It's about half of
+// the gambang's beat.
+const pluck_gap_ms = 70
+
+// Every motif is previewed at this one pace, whatever its ring.
+const preview_note_ms = 300
+
+// A previewed note is cued this far ahead. That's more than the audio clock's least notice, so it
+// isn't held back, and yet it still seems to sound as its dot swells.
+const preview_notice_us = 40_000
+
 // The piece opens with three rings, so there's a tune to hear and somewhere to go either way.
 const opening = Playhead(depth_of(:slenthem))
 
@@ -103,7 +114,7 @@ pub fn turn_by(distance: Int) {
   }
 
   catch_up()
-  may_pluck = @is_held and @caught_up_ms - @plucked_ms >= 70
+  may_pluck = @is_held and @caught_up_ms - @plucked_ms >= pluck_gap_ms
   pluck_us = if may_pluck { some(@caught_up_ms * 1000) } else { none }
   cue = @playhead.turn_by(distance, pluck_us: pluck_us) else return
   @plucked_ms = @caught_up_ms
@@ -134,12 +145,13 @@ pub action preview(motif: Motif) {
   restart if running
 
   wake_speaker()
+  seconds = F64(preview_note_ms) / 1000.0
   for i, tick in motif.ticks() {
     @previewed = (motif, i)
-    tone = flute_tone(composer.piece.note_at(motif.ring, tick), 0.3, settings.tuning)
+    tone = flute_tone(composer.piece.note_at(motif.ring, tick), seconds, settings.tuning)
     now_us = clock_ms() * 1000
-    Speaker.play([tone], now_us, now_us + 40_000, 300_000)
-    await sleep(300ms)
+    Speaker.play([tone], now_us, now_us + preview_notice_us, preview_note_ms * 1000)
+    await sleep(Duration.from_ms(preview_note_ms))
   }
 
   @previewed = none

@@ -9,10 +9,10 @@
 
 p { display: grid; margin: 0; color: var(--faint); font-size: 0.8125rem; line-height: 1.35; text-align: right }
 
-/* Deep in, the arcs sweep through this corner, so the text lies on a patch of night. Its edge is
-   narrower than the title's, or on a phone it would dim the title. */
+/* Once the dial names the saron, at depth 3.5, the arcs sweep through this corner, so the text lies
+   on a patch of night. Its edge is narrower than the title's, or on a phone it would dim the title. */
 p { transition: background 0.4s, box-shadow 0.4s }
-p.deep { background: var(--night); box-shadow: 0 0 0.5rem 0.5rem var(--night) }
+p.from-saron { background: var(--night); box-shadow: 0 0 0.5rem 0.5rem var(--night) }
 
 .ring { color: var(--ivory); font: 500 1.25rem var(--font-heading) }
 .beat { color: var(--ivory); font-variant-numeric: tabular-nums }

@@ -11,7 +11,7 @@ pub view Dial() {
   live seconds = F64(cycle_ms(player.playhead.depth)) / 1000.0
 
   <div class="dial">
-    <p class.deep={Int(@ring) >= Int(Ring.saron)} class.saron={@ring == :saron}>
+    <p class.from-saron={Int(@ring) >= Int(Ring.saron)} class.saron={@ring == :saron}>
       <strong class="ring">{@ring.title}</strong>
       <span class="instrument">{@ring.instrument}</span>
       <span class="depth">"Depth {depth_text(player.playhead.goal)}"</span>
